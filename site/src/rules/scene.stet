@@ -33,10 +33,25 @@ pub fn Quarrel.author(self, stance: Stance) -> Voice { @plea(stance).reason.owne
 // On most days either voice might want either deed, so that the deed doesn't give its author away.
 pub type Quarrels = List<Quarrel> where it.size >= 1
 
-pub type Episode = other_egg | red_mouth | crow | rain | broken_nest
+pub type Episode =
+  | other_egg
+  | red_mouth
+  | crow
+  | rain
+  | broken_nest
+  | willow
+  | caterpillar
+  | mob
+  | grey_bird
+  | last_beakful
+  | stars
+  | north_wind
+  | sea
 
 pub table Chapter | numeral: Str | title: Str {
   hunger          | "I"          | "Hunger"
+  flying          | "II"         | "Flying lessons"
+  departure       | "III"        | "Departure"
 }
 
 // A sentence that joins a day's telling if the reader did a certain thing on an earlier one.
