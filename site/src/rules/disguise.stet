@@ -1,0 +1,71 @@
+// How the voice that's losing learns to sound like the other.
+import random { Rng }
+import ./suggestion { Suggestion, Turn, times_followed }
+import ./voices { Phrase, Voice }
+
+// A voice puts up with being turned down this many times before it tries anything.
+const patience = 2
+
+// The loser is the voice that has been followed less. Drawing level isn't enough to shed the part,
+// so in a tie it's the one that has just caught up.
+pub fn loser(past: [Turn]) -> Voice? {
+  claim (result is none) == past.is_empty()
+  claim if result is some(voice) {
+    times_followed(past, voice) <= times_followed(past, voice.rival())
+  }
+
+  latest = try past.last()
+  lead = times_followed(past, :blood) - times_followed(past, :reed)
+  if lead > 0 { :reed } else if lead < 0 { :blood } else { latest.accepted().author }
+}
+
+// How many of a suggestion's three phrases this voice will try to borrow.
+pub fn cunning(voice: Voice, past: [Turn]) -> Int {
+  if loser(past) != voice { return 0 }
+  (times_followed(past, voice.rival()) - patience).clamp(0, 3)
+}
+
+// The phrases that have persuaded the reader, each as often as it did.
+pub fn accepted_phrases(past: [Turn]) -> List<Phrase> {
+  claim every phrase in result { was_accepted(phrase, past) }
+
+  past.flat_map(turn => turn.accepted().phrases())
+}
+
+pub spec fn was_accepted(phrase: Phrase, past: [Turn]) -> Bool {
+  any turn in past { turn.accepted().says(phrase) }
+}
+
+// Every phrase in the suggestion is its author's own, or comes from one that the reader accepted.
+pub spec fn borrows_fairly(said: Suggestion, past: [Turn]) -> Bool {
+  every phrase in [said.pet_name, said.reason, said.refrain] {
+    phrase.owner == said.author or was_accepted(phrase, past)
+  }
+}
+
+// The loser takes its rival's pet names first, then its reasons, and last its refrains.
+pub fn disguise(plain: Suggestion, past: [Turn], edit dice: Rng) -> Suggestion {
+  proved require not plain.is_disguised()
+  claim borrows_fairly(result, past)
+  claim result.author == plain.author and result.deed == plain.deed
+  claim result.reason.kind == plain.reason.kind
+  claim if loser(past) != plain.author or past.size <= patience { result == plain }
+
+  depth = cunning(plain.author, past)
+  var said = plain
+  if depth >= 1 { said.pet_name = borrow(plain.pet_name, past, edit dice) }
+  if depth >= 2 { said.reason = borrow(plain.reason, past, edit dice) }
+  if depth >= 3 { said.refrain = borrow(plain.refrain, past, edit dice) }
+  said
+}
+
+// Swaps a phrase for one of the rival's that does the same job, if any has been accepted. The more
+// often one has worked, the likelier it is to be taken.
+fn borrow(own: Phrase, past: [Turn], edit dice: Rng) -> Phrase {
+  claim result == own or was_accepted(result, past)
+  claim result.kind == own.kind
+
+  loot =
+    accepted_phrases(past).filter(phrase => phrase.kind == own.kind and phrase.owner != own.owner)
+  if loot.is_empty() { own } else { loot[dice.below(loot.size)] }
+}
