@@ -1,0 +1,96 @@
+// One cuckoo's summer so far. The brief's three rules are claims on this type, so no page can hold
+// a life that breaks them.
+import random
+import ../story/story { scenes }
+import ./disguise { borrows_fairly, disguise }
+import ./scene { Quarrel, Scene, Stance }
+import ./suggestion { Offer, Turn, speak_plainly, times_followed }
+import ./voices { Voice }
+
+pub type Life { pub readonly seed: u32, pub readonly turns: List<Turn> }
+  claim @turns.size <= scenes.size
+  claim every day, turn in @turns { is_honest(turn.offer, @seed, @turns[..day]) }
+
+// The rules that an offer keeps, when it's made after the turns in `past`.
+pub spec fn is_honest(offer: Offer, seed: u32, past: [Turn]) -> Bool {
+  past.size < scenes.size and every stance: Stance {
+    said = offer.suggestion(stance)
+
+    // A voice borrows only phrases from suggestions that the reader has accepted.
+    borrows_fairly(said, past)
+      // Disguise never misstates the action, or argues for the other one.
+      and said.deed == scenes[past.size].deed(stance)
+      and said.reason.kind == stance.reason_kind
+      // The author was fixed at hatching: it depends on the seed and the day, and on no choice.
+      and said.author == quarrel_on(past.size, seed).author(stance)
+  }
+}
+
+// Which voice takes which side on a day, counting the days from 0.
+pub fn quarrel_on(day: Int, seed: u32) -> Quarrel {
+  require 0 <= day < scenes.size
+
+  quarrels = scenes[day].quarrels
+  var dice = random.stream(seed, day)
+  quarrels[dice.below(quarrels.size)]
+}
+
+pub fn Life.new(seed: u32) -> Life {
+  claim result.seed == seed and result.turns.is_empty()
+
+  Life { seed, turns: [] }
+}
+
+pub fn Life.is_over(self) -> Bool { @turns.size == scenes.size }
+
+// What the voices suggest next, until the summer is over.
+pub fn Life.offer(self) -> Offer? {
+  claim (result is none) == @is_over()
+  claim if result is some(offer) { is_honest(offer, @seed, @turns) }
+
+  if @is_over() { return none }
+  day = @turns.size
+  quarrel = quarrel_on(day, @seed)
+
+  // The wording has its own stream, so that it gives no hint of how the sides were drawn.
+  var dice = random.stream(@seed, scenes.size + day)
+  dare = speak_plainly(scenes[day], quarrel, :dare, edit dice)
+  wait = speak_plainly(scenes[day], quarrel, :wait, edit dice)
+  Offer { dare: disguise(dare, @turns, edit dice), wait: disguise(wait, @turns, edit dice) }
+}
+
+// Records the very offer that was shown, and leaves the past as it was.
+pub fn Life.choose(edit self, pick: Stance) {
+  claim @seed == old @seed
+  claim match (old self).offer() {
+    some(offer) => @turns == old @turns + [Turn { offer, pick }]
+    none => @turns == old @turns
+  }
+
+  offer = @offer() else return
+  @turns.push(Turn { offer, pick })
+}
+
+// The reader flies with the family of the voice that they really followed more.
+pub fn Life.family(self) -> Voice? {
+  claim (result is none) == not @is_over()
+  claim if result is some(voice) {
+    times_followed(@turns, voice) > times_followed(@turns, voice.rival())
+  }
+
+  if not @is_over() { return none }
+  if times_followed(@turns, :blood) > times_followed(@turns, :reed) { :blood } else { :reed }
+}
+
+// The life that these picks lead to. Any beyond the last day are ignored.
+pub fn replay(seed: u32, picks: [Stance]) -> Life {
+  var life = Life(seed)
+  for pick in picks { life.choose(pick) }
+  life
+}
+
+// A day's telling, with the echoes of what the reader did before it.
+pub fn Life.telling(self, today: Scene) -> Text {
+  heard = today.echoes.filter(echo => @turns.get(Int(echo.of))?.pick == echo.after)
+  ([today.telling] + heard.map(echo => echo.text)).join(" ")
+}
