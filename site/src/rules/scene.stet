@@ -1,4 +1,5 @@
 // The shape of one day in the story. The days themselves are written out in ../story.
+import json { Json }
 import ./voices { Kind, Phrase, Voice }
 
 // Every day offers one bold deed and one patient one.
@@ -6,6 +7,8 @@ pub table Stance | reason_kind: Kind {
   dare           | :reason_to_dare
   wait           | :reason_to_wait
 }
+
+pub Stance is Json
 
 pub fn Stance.opposite(self) -> Stance {
   if self == :dare { :wait } else { :dare }

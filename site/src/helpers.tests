@@ -1,0 +1,26 @@
+// Ways for the page tests to get about in the story.
+import json
+import test_tabs { BrowserTab, css, open_tab }
+import ./rules/bookmark { Bookmark }
+import ./rules/scene { Stance }
+
+// Each letter is a day on which the reader dared or waited.
+pub fn stances(letters: Str) -> List<Stance> {
+  letters.bytes.map(letter => if letter == 'd' { Stance.dare } else { :wait })
+}
+
+pub fn open_after(letters: Str, seed: u32 = 1) -> BrowserTab {
+  tab = open_tab("/")
+  tab.store(:local, "bookmark", json.encode(Bookmark { seed, picks: stances(letters) }))
+  tab.reload()
+  tab
+}
+
+pub fn play(tab: BrowserTab, letters: Str) {
+  for stance in stances(letters) {
+    tab.click(css("#choose-{stance.name}"))
+    tab.click("Go on")
+  }
+}
+
+pub fn heading(tab: BrowserTab) -> Text { tab.texts(css("h1")).join("|") }

@@ -1,0 +1,12 @@
+.cover { gap: 1.25rem }
+.cover h1 { font-size: 3.1em; line-height: 1 }
+.cover h1 em { display: block }
+
+.introductions {
+  display: grid;
+  grid-template-columns: repeat(auto-fit, minmax(13rem, 1fr));
+  gap: 0.75rem;
+  font-size: 0.88em;
+}
+
+.sample { color: var(--voice); font-style: italic }

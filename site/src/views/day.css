@@ -1,0 +1,24 @@
+.passage .prompt { margin-top: 0.4rem; color: var(--faint-ink); font-size: 0.88em; font-style: italic }
+.choices { display: grid; gap: 0.75rem }
+
+.choice {
+  display: block;
+  width: 100%;
+  padding: 0;
+  border-radius: var(--radius);
+  font: inherit;
+  text-align: start;
+  white-space: normal;
+  animation: arrive 0.6s 0.2s both;
+}
+
+.choice + .choice { animation-delay: 0.4s }
+.choice .slip { box-shadow: 0 1px 2px #0000000f; transition: translate 0.15s, box-shadow 0.15s }
+
+@media (hover: hover) {
+  .choice:hover .slip { border-color: var(--voice, var(--faint-ink)); box-shadow: 0 6px 16px #0000001f; translate: 0 -2px }
+}
+
+/* The telling is already on the screen, so only the outcome fades in. */
+.settled { animation: none }
+.outcome { display: grid; gap: 1.1rem; animation: arrive 0.8s both }
