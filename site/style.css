@@ -1,4 +1,5 @@
 @import "stet/look";
+@import "./art.css";
 
 @palette { color: #8a6420; gray: warm; buttons: ink }
 
@@ -56,7 +57,16 @@ body { background: var(--paper); color: var(--ink) }
   text-transform: uppercase;
 }
 
-.leaf { padding: 2rem clamp(1.1rem, 4vw, 4rem) }
+/* The page is an open book, with a picture on the left. On a phone the picture goes on top. */
+.spread { display: grid; min-height: 100dvh; grid-template-rows: auto 1fr }
+.plate { height: min(68vw, 36dvh); overflow: hidden }
+.leaf { display: grid; align-content: start; padding: 1.25rem clamp(1.1rem, 4vw, 4rem) 2rem }
+
+@media (min-width: 56rem) {
+  .spread { grid-template: 1fr / minmax(0, 1fr) minmax(0, 1fr) }
+  .plate { position: sticky; top: 0; height: 100dvh }
+  .leaf { align-content: center }
+}
 
 .passage {
   display: grid;
@@ -69,7 +79,7 @@ body { background: var(--paper); color: var(--ink) }
   animation: arrive 0.6s both;
 }
 
-.passage h1 { font-size: 2em; font-weight: 400; line-height: 1.12; letter-spacing: -0.01em }
+.passage h1 { margin: 0.15em 0 0; font-size: 2em; font-weight: 400; line-height: 1.12; letter-spacing: -0.01em }
 .passage p { margin: 0 }
 
 button.onward {
