@@ -41,6 +41,53 @@
 .murmur path { fill: none; stroke: var(--voice); stroke-width: 2; stroke-linecap: round; stroke-dasharray: 1 7 }
 .murmur text { fill: var(--voice); font-size: 25px; font-style: italic }
 
+.figures { animation: arrive 0.7s both }
+.warbler { --back: #9a6c3c; --wing: #74502b; --breast: #f4e4c2; --legs: #5a4028 }
+.cuckoo { --back: #76818f; --wing: #4d5766; --breast: #f4f1e8; --legs: #e2b33c }
+.cuckoo.bare { --back: #b9858a; --wing: #9c6972 }
+.back { fill: var(--back) }
+.wing { fill: var(--wing) }
+.breast { fill: var(--breast) }
+.beak { fill: #3a3129 }
+.gape { fill: #e8492a }
+.iris { fill: #f3c53d }
+.pupil { fill: #1c1714 }
+.crow { fill: #1d1f28 }
+
+.legs, .brow, .grub, .bars, .quills, .tufts, .tail-spots, .eyelid, .gape-edge, .cries, .silk, .rings, .whorl {
+  fill: none;
+  stroke-width: 3;
+  stroke-linecap: round;
+  stroke-linejoin: round;
+}
+
+.legs { stroke: var(--legs) }
+.cuckoo .legs { stroke-width: 5 }
+.brow { stroke: var(--breast); stroke-width: 2 }
+.grub { stroke: #8fc43c; stroke-width: 5 }
+.bars { stroke: var(--wing) }
+.quills, .tufts { stroke: var(--back) }
+.tail-spots { stroke: var(--breast); stroke-width: 5 }
+.eyelid { stroke: #2f2530 }
+.gape-edge { stroke: #f5cf5a; stroke-width: 5 }
+.cries { stroke: #e8492a; stroke-width: 5 }
+.silk, .rings { stroke: #fff; stroke-width: 2; opacity: 0.8 }
+.beating { animation: beat 0.9s ease-in-out infinite alternate }
+.warbler .beating { animation-duration: 0.35s }
+
+.snail { fill: #e3d3b0; stroke: #e3d3b0; stroke-width: 2 }
+.snail circle { fill: #c2853f; stroke: none }
+.whorl { stroke: #6d4620; stroke-width: 2 }
+.rain { stroke: #e4eef0; stroke-width: 2; stroke-dasharray: 34 86; opacity: 0.5; animation: pour 0.3s linear infinite }
+
+@keyframes beat {
+  to { scale: 1 0.55 }
+}
+
+@keyframes pour {
+  to { stroke-dashoffset: -120 }
+}
+
 @keyframes drift {
   to { translate: 28px 0 }
 }

@@ -1,11 +1,12 @@
-import ./art/picture { CoverPicture }
+import ./art/picture { CoverPicture, DayPicture }
 import ./reading
+import ./story/story { scenes }
 import ./views/cover { Cover }
 import ./views/day { Choosing, Outcome }
 
 view Page() {
   <div class="spread">
-    <div class="plate"><CoverPicture/></div>
+    <div class="plate"><Picture/></div>
     <main class="leaf">
       if reading.mark is some(mark) {
         match mark.stage() {
@@ -18,4 +19,15 @@ view Page() {
       }
     </main>
   </div>
+}
+
+view Picture() {
+  if reading.mark is some(mark) {
+    match mark.stage() {
+      :choosing(day, _) | :outcome(day, _) => <DayPicture life={mark.life()} today={scenes[day]}/>
+      :over => <CoverPicture/>
+    }
+  } else {
+    <CoverPicture/>
+  }
 }

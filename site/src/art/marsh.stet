@@ -27,9 +27,9 @@ pub view Sun(x: Int, y: Int) {
 
 pub view Clouds() {
   <g class="clouds">
-    <path d="M70 190c8-26 40-30 56-16c12-38 72-40 88-2c24-10 50 0 56 18z"/>
-    <path d="M520 130c10-20 34-22 48-12c14-30 60-28 72 0c22-8 44-2 52 12z"/>
-    <path d="M560 330c8-16 28-18 38-10c12-22 46-20 56 0c16-4 30 0 36 10z" opacity="0.6"/>
+    <path d="M290 96c8-26 40-30 56-16c12-38 72-40 88-2c24-10 50 0 56 18z"/>
+    <path d="M540 180c10-20 34-22 48-12c14-30 60-28 72 0c22-8 44-2 52 12z"/>
+    <path d="M60 310c8-16 28-18 38-10c12-22 46-20 56 0c16-4 30 0 36 10z" opacity="0.6"/>
   </g>
 }
 

@@ -52,7 +52,7 @@ pub view Unhatched() {
   <g class="murmur voice-reed">
     <path id="reed-murmur" d="M392 384C420 330 380 260 450 206S630 160 700 206"/>
     <text dy="-9">
-      <textPath href="#reed-murmur" startOffset="150">"Little one, stay close…"</textPath>
+      <textPath href="#reed-murmur" startOffset="190">"We are right here…"</textPath>
     </text>
   </g>
 }

@@ -38,7 +38,5 @@ pub view At(
 ) {
   width = if faces_left { -size } else { size }
 
-  <g class="figure" transform="translate({x} {y}) scale({width} {size}) rotate({tilt})">
-    children()
-  </g>
+  <g transform="translate({x} {y}) scale({width} {size}) rotate({tilt})">children()</g>
 }

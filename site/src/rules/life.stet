@@ -3,7 +3,7 @@
 import random
 import ../story/story { scenes }
 import ./disguise { borrows_fairly, disguise }
-import ./scene { Quarrel, Scene, Stance }
+import ./scene { Episode, Quarrel, Scene, Stance }
 import ./suggestion { Offer, Turn, speak_plainly, times_followed }
 import ./voices { Voice }
 
@@ -89,8 +89,14 @@ pub fn replay(seed: u32, picks: [Stance]) -> Life {
   life
 }
 
+// What the reader did in an episode, or none if it's still to come.
+pub fn Life.pick_in(self, episode: Episode) -> Stance? { @turns.get(Int(episode))?.pick }
+
+// Whether the other egg was left to hatch.
+pub fn Life.has_pip(self) -> Bool { @pick_in(:other_egg) == :wait }
+
 // A day's telling, with the echoes of what the reader did before it.
 pub fn Life.telling(self, today: Scene) -> Text {
-  heard = today.echoes.filter(echo => @turns.get(Int(echo.of))?.pick == echo.after)
+  heard = today.echoes.filter(echo => @pick_in(echo.of) == echo.after)
   ([today.telling] + heard.map(echo => echo.text)).join(" ")
 }
