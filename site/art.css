@@ -18,6 +18,7 @@
 .clouds { fill: var(--sun); opacity: 0.55; animation: drift 40s ease-in-out infinite alternate }
 .hills { fill: color-mix(in oklab, var(--land) 22%, var(--low)) }
 .woods { fill: color-mix(in oklab, var(--land) 45%, var(--low)) }
+.bank { fill: color-mix(in oklab, var(--land) 55%, var(--shade)) }
 .ripples { fill: none; stroke: var(--sun); stroke-width: 3; stroke-linecap: round; opacity: 0.4; animation: drift 9s ease-in-out infinite alternate }
 
 .reeds { fill: currentColor }
@@ -79,6 +80,21 @@
 .snail circle { fill: #c2853f; stroke: none }
 .whorl { stroke: #6d4620; stroke-width: 2 }
 .rain { stroke: #e4eef0; stroke-width: 2; stroke-dasharray: 34 86; opacity: 0.5; animation: pour 0.3s linear infinite }
+
+.tits .warbler { --back: #4f7f9c; --wing: #33566e; --breast: #f2d95c }
+.elder .cuckoo { --back: #98a3b1; --wing: #66728a }
+.reflection { opacity: 0.4 }
+
+.bark { fill: #5b4630 }
+.bark.dead { fill: #4a4038 }
+.crown, .foliage { fill: var(--land) }
+.fronds { fill: none; stroke: color-mix(in oklab, var(--land) 72%, var(--sun)); stroke-width: 9; stroke-linecap: round; stroke-dasharray: 16 11 }
+.ragwort { fill: #d9931f }
+.petals { fill: #f7d23e; stroke: #f7d23e; stroke-width: 14; stroke-dasharray: 4.5 1.8 }
+.caterpillar { fill: none; stroke: #221c19 }
+.bristles { stroke-width: 38; stroke-dasharray: 1.2 4 }
+.ginger { stroke: #dd7726; stroke-width: 17; stroke-linecap: round }
+.bands { stroke-width: 17; stroke-dasharray: 7 9 }
 
 @keyframes beat {
   to { scale: 1 0.55 }

@@ -56,6 +56,10 @@ pub view Marsh() {
   </g>
 }
 
+pub view Bank() {
+  <path class="bank" d="M260 800C340 720 440 650 560 630S740 610 800 600V800z"/>
+}
+
 // The reeds in front, which frame the picture.
 pub view NearReeds() {
   <g class="reeds near">
@@ -81,11 +85,13 @@ pub view Reed(x: Int, y: Int, height: Int, lean: Int) {
         <path d="M0 0C20-34 58-48 104-36C62-36 30-22 0 8z"/>
       </At>
     }
-    <At x={lean} y={-height} tilt={lean / 5}>
-      <path
-        class="plume"
-        d="M0 6C-14-20-8-58 26-84C20-70 24-66 32-66C22-54 26-48 32-46C20-36 22-28 26-26C14-18 8-8 0 6z"
-      />
-    </At>
+    <At x={lean} y={-height} tilt={lean / 5}><Plume/></At>
   </g>
+}
+
+pub view Plume() {
+  <path
+    class="plume"
+    d="M0 6C-14-20-8-58 26-84C20-70 24-66 32-66C22-54 26-48 32-46C20-36 22-28 26-26C14-18 8-8 0 6z"
+  />
 }

@@ -1,6 +1,7 @@
 // The picture that faces each page.
 import ../rules/life { Life }
 import ../rules/scene { Episode, Scene, Stance }
+import ./flying
 import ./hunger
 import ./marsh { Clouds, Marsh, NearReeds, Sun }
 import ./nest { Unhatched }
@@ -26,6 +27,9 @@ table light_for(episode: Episode, pick: Stance?) -> Light {
   :rain        | _           => :storm
   :crow        | _           => :noon
   :broken_nest | some(:wait) => :dusk
+  :willow      | some(:wait) => :dusk
+  :mob         | _           => :noon
+  :grey_bird   | _           => :evening
   _            | _           => :morning
 }
 
@@ -54,6 +58,10 @@ view Figures(episode: Episode, pick: Stance?, has_pip: Bool) {
       :crow => <hunger.CrowRaid pick={pick} has_pip={has_pip}/>
       :rain => <hunger.Flood pick={pick} has_pip={has_pip}/>
       :broken_nest => <hunger.BrokenNest pick={pick} has_pip={has_pip}/>
+      :willow => <flying.FirstFlight pick={pick}/>
+      :caterpillar => <flying.Forbidden pick={pick}/>
+      :mob => <flying.Mob pick={pick}/>
+      :grey_bird => <flying.GreyBird pick={pick}/>
       else => {}
     }
   </g>

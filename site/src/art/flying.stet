@@ -1,0 +1,111 @@
+// The second chapter's pictures.
+import ../rules/scene { Stance }
+import ./birds { Cuckoo, Face, FlyingCuckoo, FlyingWarbler, Warbler }
+import ./marsh { Bank }
+import ./stage { At }
+import ./trees { BentReed, Bough, DeadAlder, Willow }
+
+pub view FirstFlight(pick: Stance?) {
+  <At x={580} y={552} size={0.9}><Willow/></At>
+  <At x={290} y={470}><BentReed/></At>
+  if pick is none {
+    <At x={280} y={470} size={1.05}><Cuckoo/></At>
+    <At x={430} y={250} size={0.9} tilt={-10}><FlyingWarbler/></At>
+  } else if pick == :dare {
+    <At x={430} y={260} size={0.95} tilt={8}><FlyingCuckoo/></At>
+    <At x={220} y={340} size={0.8} tilt={-10}><FlyingWarbler/></At>
+  } else {
+    <At x={300} y={340} size={1.05} tilt={-24}><FlyingCuckoo/></At>
+    <At x={370} y={480} size={0.95} faces_left={true} tilt={-16}><Warbler/></At>
+  }
+}
+
+pub view Forbidden(pick: Stance?) {
+  <Bank/>
+  <Ragwort/>
+  if pick != :dare { <At x={560} y={488} tilt={-8}><Caterpillar/></At> }
+  <At x={330} y={380}><Bough/></At>
+  if pick == :dare {
+    <At x={500} y={430} size={0.7} tilt={70}><Caterpillar/></At>
+    <At x={400} y={560} size={1.05}><Cuckoo/></At>
+    <At x={330} y={378} size={1.1} tilt={20}><Warbler/></At>
+  } else {
+    <At x={310} y={380} size={1.2} tilt={if pick is none { 14 } else { 0 }}>
+      <Cuckoo face={if pick is none { Face.watchful } else { :gaping }}/>
+    </At>
+    <At x={530} y={350} size={1.1} faces_left={true} tilt={-18}>
+      <Warbler has_food={pick == :wait}/>
+    </At>
+  }
+}
+
+view Ragwort() {
+  <g class="reeds middle">
+    <path
+      class="stem"
+      d="M520 820C520 700 500 620 420 570M520 820C530 700 540 600 550 510M526 720C560 640 600 600 620 540"
+    />
+  </g>
+  <g class="ragwort">
+    for i, (x, y) in [
+      (396, 574), (430, 570), (462, 580), (520, 516), (552, 508), (586, 510), (606, 544),
+      (638, 536),
+    ]
+        key i {
+      <circle class="petals" cx={x} cy={y} r="12"/>
+      <circle cx={x} cy={y} r="7"/>
+    }
+  </g>
+}
+
+view Caterpillar() {
+  <g class="caterpillar">
+    <path class="bristles" d="M-44 0C-24 4-18-22 2-20S26 2 46-4"/>
+    <path class="ginger" d="M-44 0C-24 4-18-22 2-20S26 2 46-4"/>
+    <path class="bands" d="M-44 0C-24 4-18-22 2-20S26 2 46-4"/>
+  </g>
+}
+
+// Each of the mob's places, and whether it's facing left there.
+const mob = [
+  (190, 250, false), (300, 180, false), (470, 170, true), (600, 240, true), (630, 370, true),
+  (170, 380, false),
+]
+
+pub view Mob(pick: Stance?) {
+  <At x={400} y={470}><BentReed/></At>
+  if pick == :dare {
+    <At x={480} y={290} size={1.15} tilt={-14}><FlyingCuckoo/></At>
+  } else {
+    <g class="reflection" transform="translate(390 570) scale(1.1 -0.9)"><Cuckoo/></g>
+    <At x={390} y={470} size={1.1} tilt={if pick is none { 12 } else { 0 }}>
+      <Cuckoo face={if pick is none { Face.watchful } else { :asleep }}/>
+    </At>
+  }
+  if pick == :wait {
+    <At x={374} y={372} tilt={12}><Warbler has_food={true}/></At>
+  } else {
+    <g class="tits">
+      for i, (x, y, faces_left) in mob key i {
+        <At x={x} y={y} size={0.75} tilt={20} faces_left={faces_left}><FlyingWarbler/></At>
+      }
+    </g>
+  }
+}
+
+pub view GreyBird(pick: Stance?) {
+  <At x={610} y={640}><DeadAlder/></At>
+  <Bank/>
+  if pick == :wait {
+    <At x={300} y={200} size={0.5} faces_left={true}><g class="elder"><FlyingCuckoo/></g></At>
+    <At x={390} y={622} size={0.9} faces_left={true}><Warbler/></At>
+  } else {
+    <At x={544} y={308} faces_left={true}><g class="elder"><Cuckoo/></g></At>
+  }
+  <At x={290} y={600}><BentReed/></At>
+  if pick == :dare {
+    <At x={336} y={312} size={0.82}><Cuckoo/></At>
+  } else {
+    <At x={270} y={600} size={0.9} tilt={-12}><Cuckoo/></At>
+  }
+}
