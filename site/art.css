@@ -18,12 +18,14 @@
 .clouds { fill: var(--sun); opacity: 0.55; animation: drift 40s ease-in-out infinite alternate }
 .hills { fill: color-mix(in oklab, var(--land) 22%, var(--low)) }
 .woods { fill: color-mix(in oklab, var(--land) 45%, var(--low)) }
+.open-sea { fill: var(--water); opacity: 0.55 }
 .bank { fill: color-mix(in oklab, var(--land) 55%, var(--shade)) }
 .ripples { fill: none; stroke: var(--sun); stroke-width: 3; stroke-linecap: round; opacity: 0.4; animation: drift 9s ease-in-out infinite alternate }
 
 .reeds { fill: currentColor }
 .reeds.far { color: color-mix(in oklab, var(--land) 66%, var(--low)) }
 .reeds.middle { color: var(--land) }
+.light-night .reeds.middle,
 .reeds.near { color: var(--shade) }
 .stem { fill: none; stroke: currentColor; stroke-width: 6; stroke-linecap: round }
 .plume { fill: color-mix(in oklab, currentColor 60%, #8a5560) }
@@ -95,6 +97,22 @@
 .bristles { stroke-width: 38; stroke-dasharray: 1.2 4 }
 .ginger { stroke: #dd7726; stroke-width: 17; stroke-linecap: round }
 .bands { stroke-width: 17; stroke-dasharray: 7 9 }
+
+.trail { fill: none; stroke: var(--sun); opacity: 0.2 }
+.wheeling { animation: wheel 400s linear infinite }
+.wind { fill: none; stroke: #fff; stroke-width: 3; stroke-linecap: round; stroke-dasharray: 260 140; opacity: 0.6; animation: blow 4s linear infinite }
+.berries { fill: #3b2140 }
+.chalk { fill: color-mix(in oklab, #fff 55%, var(--low)) }
+.chalk.shaded { fill: color-mix(in oklab, #fff 30%, var(--water)) }
+.far-off { opacity: 0.55 }
+
+@keyframes wheel {
+  to { rotate: -360deg }
+}
+
+@keyframes blow {
+  to { stroke-dashoffset: -400 }
+}
 
 @keyframes beat {
   to { scale: 1 0.55 }

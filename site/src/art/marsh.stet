@@ -17,23 +17,12 @@ fn grow(seed: Int, count: Int, from: Int, to: Int, tallest: Int) -> List<Stalk> 
 const far_bed = grow(1, 20, -20, 760, 380) + grow(2, 20, 1900, 2680, 380)
 const near_bed = grow(3, 5, -10, 130, 520) + grow(4, 5, 680, 820, 520)
 
-pub view Sun(x: Int, y: Int) {
-  <g class="sun">
-    <circle cx={x} cy={y} r="130" opacity="0.14"/>
-    <circle cx={x} cy={y} r="88" opacity="0.22"/>
-    <circle cx={x} cy={y} r="54"/>
-  </g>
+pub view Sea() {
+  <Water/>
+  <rect class="open-sea" y="540" width="800" height="260"/>
 }
 
-pub view Clouds() {
-  <g class="clouds">
-    <path d="M290 96c8-26 40-30 56-16c12-38 72-40 88-2c24-10 50 0 56 18z"/>
-    <path d="M540 180c10-20 34-22 48-12c14-30 60-28 72 0c22-8 44-2 52 12z"/>
-    <path d="M60 310c8-16 28-18 38-10c12-22 46-20 56 0c16-4 30 0 36 10z" opacity="0.6"/>
-  </g>
-}
-
-pub view Water() {
+view Water() {
   <rect y="540" width="800" height="260" fill="url(#water)"/>
   <path
     class="ripples"

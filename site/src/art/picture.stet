@@ -1,10 +1,12 @@
 // The picture that faces each page.
 import ../rules/life { Life }
 import ../rules/scene { Episode, Scene, Stance }
+import ./departure
 import ./flying
 import ./hunger
-import ./marsh { Clouds, Marsh, NearReeds, Sun }
+import ./marsh { Marsh, NearReeds, Sea }
 import ./nest { Unhatched }
+import ./sky { Sky }
 import ./stage { Light, Stage }
 
 pub view CoverPicture() {
@@ -12,8 +14,7 @@ pub view CoverPicture() {
     light={:dawn}
     label="Two speckled eggs in a nest among reeds. Two voices rise from the larger one."
   >
-    <Sun x={610} y={420}/>
-    <Clouds/>
+    <Sky light={:dawn}/>
     <Marsh/>
     <Unhatched/>
     <NearReeds/>
@@ -21,32 +22,30 @@ pub view CoverPicture() {
 }
 
 table light_for(episode: Episode, pick: Stance?) -> Light {
-  :other_egg   | _           => :dawn
-  :red_mouth   | some(:wait) => :evening
-  :rain        | some(:wait) => :morning
-  :rain        | _           => :storm
-  :crow        | _           => :noon
-  :broken_nest | some(:wait) => :dusk
-  :willow      | some(:wait) => :dusk
-  :mob         | _           => :noon
-  :grey_bird   | _           => :evening
-  _            | _           => :morning
+  :other_egg                   | _                   => :dawn
+  :red_mouth                   | some(:wait)         => :evening
+  :rain                        | none or some(:dare) => :storm
+  :broken_nest or :willow      | some(:wait)         => :dusk
+  :crow or :mob                | _                   => :noon
+  :grey_bird                   | _                   => :evening
+  :last_beakful or :north_wind | _                   => :autumn
+  :stars                       | _                   => :night
+  :sea                         | none                => :dusk
+  :sea                         | some(:dare)         => :night
+  :sea                         | some(:wait)         => :dawn
+  _                            | _                   => :morning
 }
 
 pub view DayPicture(life: Life, today: Scene) {
   pick = life.pick_in(today.episode)
   light = light_for(today.episode, pick)
+  is_at_sea = today.episode == :sea
 
   <Stage light={light} label="Illustration: {today.title}">
-    match light {
-      :dawn | :evening | :dusk | :autumn => <Sun x={610} y={420}/>
-      :morning | :noon => <Sun x={190} y={190}/>
-      :storm | :night => {}
-    }
-    <Clouds/>
-    <Marsh/>
+    <Sky light={light}/>
+    if is_at_sea { <Sea/> } else { <Marsh/> }
     <Figures episode={today.episode} pick={pick} has_pip={life.has_pip()}/>
-    <NearReeds/>
+    if not is_at_sea { <NearReeds/> }
   </Stage>
 }
 
@@ -62,7 +61,10 @@ view Figures(episode: Episode, pick: Stance?, has_pip: Bool) {
       :caterpillar => <flying.Forbidden pick={pick}/>
       :mob => <flying.Mob pick={pick}/>
       :grey_bird => <flying.GreyBird pick={pick}/>
-      else => {}
+      :last_beakful => <departure.LastBeakful pick={pick}/>
+      :stars => <departure.Sleepless pick={pick}/>
+      :north_wind => <departure.NorthWind pick={pick}/>
+      :sea => <departure.LandsEnd pick={pick}/>
     }
   </g>
 }
