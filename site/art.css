@@ -104,6 +104,7 @@
 .berries { fill: #3b2140 }
 .chalk { fill: color-mix(in oklab, #fff 55%, var(--low)) }
 .chalk.shaded { fill: color-mix(in oklab, #fff 30%, var(--water)) }
+.mist { fill: #fff; opacity: 0.5; filter: blur(14px) }
 .far-off { opacity: 0.55 }
 
 @keyframes wheel {

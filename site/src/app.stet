@@ -1,8 +1,9 @@
-import ./art/picture { CoverPicture, DayPicture }
+import ./art/picture { CoverPicture, CrossingPicture, DayPicture }
 import ./reading
 import ./story/story { scenes }
 import ./views/cover { Cover }
 import ./views/day { Choosing, Outcome }
+import ./views/ending { Guessing, Verdict }
 
 view Page() {
   <div class="spread">
@@ -12,7 +13,8 @@ view Page() {
         match mark.stage() {
           :choosing(day, offer) => <Choosing life={mark.life()} day={day} offer={offer}/>
           :outcome(day, turn) => <Outcome life={mark.life()} day={day} turn={turn}/>
-          :over => <h1 id="heading" tabindex="-1">"The summer is over"</h1>
+          :guessing => <Guessing/>
+          :ending(family, guess) => <Verdict life={mark.life()} family={family} guess={guess}/>
         }
       } else {
         <Cover/>
@@ -25,7 +27,8 @@ view Picture() {
   if reading.mark is some(mark) {
     match mark.stage() {
       :choosing(day, _) | :outcome(day, _) => <DayPicture life={mark.life()} today={scenes[day]}/>
-      :over => <CoverPicture/>
+      :guessing => <CrossingPicture family={none} has_pip={mark.life().has_pip()}/>
+      :ending(family, _) => <CrossingPicture family={family} has_pip={mark.life().has_pip()}/>
     }
   } else {
     <CoverPicture/>

@@ -24,3 +24,7 @@ pub fn play(tab: BrowserTab, letters: Str) {
 }
 
 pub fn heading(tab: BrowserTab) -> Text { tab.texts(css("h1")).join("|") }
+
+// With seed 1, the voice that urges the dare on each day is B B R B B R R B R R B R B. So this
+// reader follows Reed five times, Blood six times, and then Reed and Blood.
+pub const turncoat = "wwdwwwwdwwddd"

@@ -1,6 +1,8 @@
 // The picture that faces each page.
 import ../rules/life { Life }
 import ../rules/scene { Episode, Scene, Stance }
+import ../rules/voices { Voice }
+import ./crossing { Crossing }
 import ./departure
 import ./flying
 import ./hunger
@@ -18,6 +20,23 @@ pub view CoverPicture() {
     <Marsh/>
     <Unhatched/>
     <NearReeds/>
+  </Stage>
+}
+
+// The family is none until it has been revealed.
+pub view CrossingPicture(family: Voice?, has_pip: Bool) {
+  label = if family is some(kin) {
+    "A cuckoo crosses the sea among {kin.family}."
+  } else {
+    "A cuckoo crosses the sea in a mist."
+  }
+
+  light = if family is none { Light.dawn } else { :evening }
+
+  <Stage light={light} label={label}>
+    <Sky light={light}/>
+    <Sea/>
+    <Crossing family={family} has_pip={has_pip}/>
   </Stage>
 }
 

@@ -3,18 +3,25 @@ import json { Json }
 import ./life { Life, replay }
 import ./scene { Stance }
 import ./suggestion { Offer, Turn }
+import ./voices { Voice }
 
 pub data Bookmark is Json {
   seed: u32,
   picks: List<Stance> = [],
   // Whether the reader is still looking at what came of the latest pick.
   is_lingering: Bool = false,
+  // Which voice the reader believed that they had followed more. It decides nothing.
+  guess: Voice? = none,
 }
 
 // Days count from 0.
-pub type Stage = choosing(day: Int, offer: Offer) | outcome(day: Int, turn: Turn) | over
+pub type Stage =
+  | choosing(day: Int, offer: Offer)
+  | outcome(day: Int, turn: Turn)
+  | guessing
+  | ending(family: Voice, guess: Voice)
 
-pub type Step = choose(Stance) | go_on
+pub type Step = choose(Stance) | go_on | guess(Voice)
 
 pub fn Bookmark.life(self) -> Life { replay(@seed, @picks) }
 
@@ -24,7 +31,9 @@ pub fn Bookmark.stage(self) -> Stage {
     return :outcome(life.turns.size - 1, turn)
   }
 
-  if life.offer() is some(offer) { :choosing(life.turns.size, offer) } else { :over }
+  if life.offer() is some(offer) { return :choosing(life.turns.size, offer) }
+  guess = @guess else return :guessing
+  :ending(life.family() else panic("a life with no offer is over"), guess)
 }
 
 // A step that doesn't belong to the present stage does nothing.
@@ -38,6 +47,7 @@ pub fn Bookmark.follow(edit self, step: Step) {
       @is_lingering = true
     }
     (:outcome(_, _), :go_on) => @is_lingering = false
+    (:guessing, :guess(voice)) => @guess = voice
     else => {}
   }
 }

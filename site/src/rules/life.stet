@@ -51,11 +51,11 @@ pub fn Life.offer(self) -> Offer? {
   if @is_over() { return none }
   day = @turns.size
   quarrel = quarrel_on(day, @seed)
+  dare = speak_plainly(scenes[day], quarrel, :dare, day + @seed)
+  wait = speak_plainly(scenes[day], quarrel, :wait, day + @seed)
 
-  // The wording has its own stream, so that it gives no hint of how the sides were drawn.
+  // Borrowing has its own stream, so that it gives no hint of how the sides were drawn.
   var dice = random.stream(@seed, scenes.size + day)
-  dare = speak_plainly(scenes[day], quarrel, :dare, edit dice)
-  wait = speak_plainly(scenes[day], quarrel, :wait, edit dice)
   Offer { dare: disguise(dare, @turns, edit dice), wait: disguise(wait, @turns, edit dice) }
 }
 

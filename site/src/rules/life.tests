@@ -84,3 +84,11 @@ test "Pip is only in the story if her egg was kept" {
     .ends_with("at once. Pip can barely make the noise of one.")
   expect replay(1, [:dare]).telling(scenes[1]).ends_with("at once.")
 }
+
+test "a voice that speaks as itself doesn't repeat yesterday's words" (seed: u32, voice: Voice) {
+  said = loyal_to(voice, seed).turns.map(turn => turn.accepted())
+  for day in 1..said.size {
+    expect said[day].pet_name != said[day - 1].pet_name
+      and said[day].refrain != said[day - 1].refrain
+  }
+}

@@ -1,5 +1,4 @@
 // What the voices say on one day, and what the reader made of it.
-import random { Rng }
 import ./scene { Deed, Quarrel, Scene, Stance }
 import ./voices { Kind, Phrase, Voice }
 
@@ -42,8 +41,9 @@ pub fn times_followed(turns: [Turn], voice: Voice) -> Int {
   turns.count(turn => turn.accepted().author == voice)
 }
 
-// What a voice says when it speaks as itself.
-pub fn speak_plainly(today: Scene, quarrel: Quarrel, stance: Stance, edit dice: Rng) -> Suggestion {
+// What a voice says when it speaks as itself. It goes round its favorite phrases, one to each beat,
+// so that the reader soon knows them all.
+pub fn speak_plainly(today: Scene, quarrel: Quarrel, stance: Stance, beat: Size) -> Suggestion {
   claim result.author == quarrel.author(stance) and result.deed == today.deed(stance)
   claim result.reason.kind == stance.reason_kind
   claim not result.is_disguised()
@@ -54,13 +54,13 @@ pub fn speak_plainly(today: Scene, quarrel: Quarrel, stance: Stance, edit dice: 
     author,
     deed: today.deed(stance),
     motive: plea.motive,
-    pet_name: any_favorite(author, :pet_name, edit dice),
+    pet_name: favorite(author, :pet_name, beat),
     reason: plea.reason,
-    refrain: any_favorite(author, :refrain, edit dice),
+    refrain: favorite(author, :refrain, beat),
   }
 }
 
-fn any_favorite(voice: Voice, kind: Kind, edit dice: Rng) -> Phrase {
+fn favorite(voice: Voice, kind: Kind, beat: Size) -> Phrase {
   favorites = voice.favorites(kind)
-  favorites[dice.below(favorites.size)]
+  favorites[beat % favorites.size]
 }

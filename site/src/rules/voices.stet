@@ -1,9 +1,12 @@
 // The two advisers, and every phrase that they have to persuade with.
+import json { Json }
 
 pub table Voice | title: Str | family: Str {
   blood         | "Blood"    | "cuckoos"
   reed          | "Reed"     | "warblers"
 }
+
+pub Voice is Json
 
 pub fn Voice.rival(self) -> Voice {
   claim result != self
@@ -30,6 +33,7 @@ pub table Phrase  | owner: Voice | kind: Kind      | text: Str {
   in_the_egg      | :blood       | :refrain        | "You knew this in the egg."
   never_sorry     | :blood       | :refrain        | "Never say sorry."
   always_so       | :blood       | :refrain        | "It was always so."
+  south_waits     | :blood       | :refrain        | "South is waiting."
   little_one      | :reed        | :pet_name       | "Little one"
   dear_heart      | :reed        | :pet_name       | "Dear heart"
   great_chick     | :reed        | :pet_name       | "My great chick"
@@ -43,6 +47,7 @@ pub table Phrase  | owner: Voice | kind: Kind      | text: Str {
   there_now       | :reed        | :refrain        | "There, now."
   right_here      | :reed        | :refrain        | "We are right here."
   good_bird       | :reed        | :refrain        | "That’s our good bird."
+  home_keeps      | :reed        | :refrain        | "Home will keep."
 }
 
 // The phrases of one kind that a voice coined. It's never lost for words of its own.
