@@ -82,7 +82,7 @@ body { background: var(--paper); color: var(--ink) }
 .passage h1 { margin: 0.15em 0 0; font-size: 2em; font-weight: 400; line-height: 1.12; letter-spacing: -0.01em }
 .passage p { margin: 0 }
 
-button.onward {
+.passage .onward {
   justify-self: start;
   padding: 0.65rem 1.5rem;
   border-radius: 2rem;

@@ -4,23 +4,31 @@ import ./story/story { scenes }
 import ./views/cover { Cover }
 import ./views/day { Choosing, Outcome }
 import ./views/ending { Guessing, Verdict }
+import ./views/reprint { Reprint }
 
 view Page() {
-  <div class="spread">
-    <div class="plate"><Picture/></div>
-    <main class="leaf">
-      if reading.mark is some(mark) {
-        match mark.stage() {
-          :choosing(day, offer) => <Choosing life={mark.life()} day={day} offer={offer}/>
-          :outcome(day, turn) => <Outcome life={mark.life()} day={day} turn={turn}/>
-          :guessing => <Guessing/>
-          :ending(family, guess) => <Verdict life={mark.life()} family={family} guess={guess}/>
-        }
-      } else {
-        <Cover/>
-      }
-    </main>
-  </div>
+  <main>
+    <div class="spread">
+      <div class="plate"><Picture/></div>
+      <div class="leaf"><Passage/></div>
+    </div>
+    if reading.mark is some(mark) and mark.stage() is :ending(_, _) {
+      <Reprint life={mark.life()}/>
+    }
+  </main>
+}
+
+view Passage() {
+  if reading.mark is some(mark) {
+    match mark.stage() {
+      :choosing(day, offer) => <Choosing life={mark.life()} day={day} offer={offer}/>
+      :outcome(day, turn) => <Outcome life={mark.life()} day={day} turn={turn}/>
+      :guessing => <Guessing/>
+      :ending(family, guess) => <Verdict life={mark.life()} family={family} guess={guess}/>
+    }
+  } else {
+    <Cover/>
+  }
 }
 
 view Picture() {

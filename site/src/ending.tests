@@ -1,5 +1,5 @@
 import test_tabs { css }
-import ./helpers { heading, open_after, turncoat }
+import ./helpers { heading, open_after, stances, turncoat }
 
 with test_tabs
 
@@ -29,4 +29,44 @@ test "a reader who followed Blood only over the egg flies with the warblers, wit
   expect tab.has_text(css(".arrival"), "No cuckoo has ever gone this way.")
   expect tab.has_text(css(".sister"), "There is a gap in the flock")
   expect tab.texts(css(".tally dd")) == ["1", "12", "0 of 9"]
+}
+
+test "the reprint has every suggestion word for word, tinted by its author" {
+  tab = open_after("")
+  var heard = List<Text>(), outcomes = List<Text>()
+  for stance in stances(turncoat) {
+    heard.append(tab.texts(css(".urging, .reasons")))
+    tab.click(css("#choose-{stance.name}"))
+    outcomes.append(tab.texts(css("#outcome > p")))
+    tab.click("Go on")
+  }
+
+  expect tab.count(css("#reprint")) == 0
+  tab.click("Mostly Blood")
+  expect heard.size == 52 and tab.texts(css(".urging, .reasons")) == heard
+  expect tab.texts(css(".result")) == outcomes
+  expect initials(tab.texts(css(".slip:first-child .name"))) == "BBRBBRRBRRBRB"
+  expect initials(tab.texts(css(".slip:last-child .name"))) == "RRBRRBBRBBRBR"
+  expect initials(tab.texts(css(".followed .name"))) == "RRRRRBBBBBBRB"
+  expect initials(tab.texts(css(".slip.voice-blood .name"))) == "B".repeat(13)
+  expect initials(tab.texts(css(".slip.voice-reed .name"))) == "R".repeat(13)
+}
+
+fn initials(names: [Text]) -> Text { names.map(name => name.first_bytes(1)).join("") }
+
+test "borrowed words are marked, and traced to the day that they were first accepted" {
+  tab = open_after(turncoat)
+  tab.click("Mostly Blood")
+  expect tab.count(css("#day-8 mark")) == 0 and tab.count(css("mark.voice-blood")) == 0
+  expect tab.texts(css("#day-17 .voice-blood mark.voice-reed"))
+    == ["My great chick", "Brave is only love with its feathers up."]
+  expect tab.texts(css("#day-17 .sources"))
+    == ["Borrowed from Reed: a pet name from day 4, a reason from day 8."]
+  expect tab.attribute(css("#day-17 a", text: "day 8"), "href") == "#day-8"
+  expect tab.has_text(css("#day-4 .followed"), "My great chick")
+  expect tab.has_text(css("#day-8 .followed"), "Brave is only love with its feathers up.")
+  expect tab.texts(css("#day-17 .motive")) == [
+    "It had finished with the nest, as it had with the shell.",
+    "It wanted three more nights of you being a baby.",
+  ]
 }

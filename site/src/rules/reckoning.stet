@@ -1,5 +1,7 @@
 // What the ending works out from a life.
-import ./suggestion { Turn, times_followed }
+import ./disguise { was_accepted }
+import ./suggestion { Suggestion, Turn, times_followed }
+import ./voices { Phrase }
 
 pub data Tally {
   blood: Int,
@@ -25,3 +27,22 @@ pub fn tally(turns: [Turn]) -> Tally {
 
 // Whether the summer could easily have gone the other way.
 pub fn Tally.is_close(self) -> Bool { (@blood - @reed).abs() <= 3 }
+
+// The first day on which the reader accepted a suggestion with this phrase in it.
+pub fn source_of(phrase: Phrase, past: [Turn]) -> Int? {
+  claim (result is none) == not was_accepted(phrase, past)
+  claim if result is some(day) { 0 <= day < past.size and past[day].accepted().says(phrase) }
+
+  past.find_where(turn => turn.accepted().says(phrase))
+}
+
+// A borrowed phrase, and the day that it was taken from.
+pub data Loan { key phrase: Phrase, source: Int }
+
+pub fn loans(said: Suggestion, past: [Turn]) -> List<Loan> {
+  borrowed = said.phrases().filter(phrase => phrase.owner != said.author)
+  borrowed.map(phrase => Loan {
+    phrase,
+    source: source_of(phrase, past) else panic("a life borrows only what was accepted"),
+  })
+}

@@ -16,7 +16,12 @@ pub fn Voice.rival(self) -> Voice {
 
 // A suggestion opens with a pet name, gives a reason and closes with a refrain. Reasons come in two
 // kinds, so that one which is moved to another day still argues for the right sort of deed.
-pub type Kind = pet_name | reason_to_dare | reason_to_wait | refrain
+pub table Kind   | noun: Str {
+  pet_name       | "a pet name"
+  reason_to_dare | "a reason"
+  reason_to_wait | "a reason"
+  refrain        | "a refrain"
+}
 
 // A phrase's owner is the voice that coined it, whoever may be saying it now.
 pub table Phrase  | owner: Voice | kind: Kind      | text: Str {

@@ -1,4 +1,5 @@
 // The last question, and the answer to it.
+import icons { Icon }
 import ../reading
 import ../rules/life { Life }
 import ../rules/reckoning { Tally, tally }
@@ -43,6 +44,9 @@ pub view Verdict(life: Life, family: Voice, guess: Voice) {
     <p class="sister">{endings.sister(family, life.has_pip())}</p>
     <Figures count={count}/>
     <p class="judgment">{judge(guess, family)}</p>
+    <a class="button primary onward" href="#reprint">
+      "See who said what" <Icon name={icons.arrow_down}/>
+    </a>
   </article>
 }
 

@@ -1,0 +1,94 @@
+// The whole life again, with every suggestion tinted by its true author.
+import icons { Icon }
+import ../rules/life { Life }
+import ../rules/reckoning { Loan, loans }
+import ../rules/scene { Chapter, Stance }
+import ../rules/suggestion { Suggestion, Turn }
+import ../rules/voices { Phrase, Voice }
+import ../story/story { scenes }
+import ./parts { Name }
+
+pub view Reprint(life: Life) {
+  <section class="reprint" id="reprint" aria-labelledby="reprint-title">
+    <header class="centered">
+      <h2 id="reprint-title">"Your life, in its true colors"</h2>
+      <p>
+        "Every suggestion is tinted by the voice that really made it. Words that it borrowed are "
+        "underlined, in the color of the voice that they belong to."
+      </p>
+    </header>
+    for chapter in Chapter.all {
+      <h3 class="eyebrow">"{chapter.numeral}. {chapter.title}"</h3>
+      for day, turn in life.turns key day {
+        if scenes[day].chapter == chapter { <Entry life={life} day={day} turn={turn}/> }
+      }
+    }
+  </section>
+}
+
+view Entry(life: Life, day: Int, turn: Turn) {
+  today = scenes[day]
+
+  <article class="entry" id="day-{today.day}">
+    <h4>{today.title} " " <small>"Day {today.day}"</small></h4>
+    <p class="telling">{life.telling(today)}</p>
+    <div class="pair">
+      for stance in Stance.all {
+        said = turn.offer.suggestion(stance)
+        <Unmasked
+          said={said}
+          loans={loans(said, life.turns[..day])}
+          was_followed={stance == turn.pick}
+        />
+      }
+    </div>
+    <p class="result">{turn.accepted().deed.outcome}</p>
+  </article>
+}
+
+view Unmasked(said: Suggestion, loans: List<Loan>, was_followed: Bool) {
+  <div class="slip tinted voice-{said.author.name}" class.followed={was_followed}>
+    <div class="byline">
+      <Name voice={said.author}/>
+      if was_followed {
+        <span class="seal"><Icon name={icons.check}/>"You followed this"</span>
+      }
+    </div>
+    <p class="words">
+      <span class="urging">
+        <Words phrase={said.pet_name} author={said.author}/>
+        ", "
+        <strong>{said.deed.action}</strong>
+        ". "
+      </span>
+      <span class="reasons">
+        <Words phrase={said.reason} author={said.author}/>
+        " "
+        <Words phrase={said.refrain} author={said.author}/>
+      </span>
+    </p>
+    <p class="note motive">{said.motive}</p>
+    if not loans.is_empty() { <Sources loans={loans} lender={said.author.rival()}/> }
+  </div>
+}
+
+view Words(phrase: Phrase, author: Voice) {
+  if phrase.owner == author {
+    {phrase.text}
+  } else {
+    <mark class="voice-{phrase.owner.name}">{phrase.text}</mark>
+  }
+}
+
+view Sources(loans: List<Loan>, lender: Voice) {
+  <p class="note sources">
+    "Borrowed from {lender.title}: "
+    for i, loan in loans {
+      day = scenes[loan.source].day
+      if i > 0 { ", " }
+      "{loan.phrase.kind.noun} from "
+      <a href="#day-{day}">"day {day}"</a>
+    }
+    "."
+  </p>
+}
