@@ -50,6 +50,7 @@
 .cuckoo.bare { --back: #b9858a; --wing: #9c6972 }
 .back { fill: var(--back) }
 .wing { fill: var(--wing) }
+.far-wing { fill: color-mix(in oklab, var(--wing) 75%, #000) }
 .breast { fill: var(--breast) }
 .beak { fill: #3a3129 }
 .gape { fill: #e8492a }

@@ -1,4 +1,4 @@
-import test_tabs { css }
+import test_tabs { css, wait }
 import ./helpers { heading, open_after, stances, turncoat }
 
 with test_tabs
@@ -47,7 +47,7 @@ test "the reprint has every suggestion word for word, tinted by its author" {
   expect tab.texts(css(".result")) == outcomes
   expect initials(tab.texts(css(".slip:first-child .name"))) == "BBRBBRRBRRBRB"
   expect initials(tab.texts(css(".slip:last-child .name"))) == "RRBRRBBRBBRBR"
-  expect initials(tab.texts(css(".followed .name"))) == "RRRRRBBBBBBRB"
+  expect initials(tab.texts(css(".slip.followed .name"))) == "RRRRRBBBBBBRB"
   expect initials(tab.texts(css(".slip.voice-blood .name"))) == "B".repeat(13)
   expect initials(tab.texts(css(".slip.voice-reed .name"))) == "R".repeat(13)
 }
@@ -69,4 +69,32 @@ test "borrowed words are marked, and traced to the day that they were first acce
     "It had finished with the nest, as it had with the shell.",
     "It wanted three more nights of you being a baby.",
   ]
+}
+
+test "the chart joins the suggestions that were followed, and speckles what was borrowed" {
+  tab = open_after(turncoat)
+  tab.click("Mostly Blood")
+  expect tab.attribute(css(".route"), "points")
+    == "30,138 90,138 150,138 210,138 270,138 330,38 390,38 450,38 510,38 570,38 630,38 690,138 750,38"
+  expect tab.attribute(css(`.clutch [href="#day-22"]`), "aria-label")
+    == "Day 22: you followed Blood in disguise"
+  expect tab.attribute(css(`.clutch [href="#day-88"]`), "aria-label")
+    == "Day 88: you followed Blood"
+  expect tab.attribute(css(`[href="#day-22"] .followed`), "transform")
+    == "translate(330 38) scale(1)"
+
+  // Blood borrows one phrase, then two, and then all three until it gets ahead.
+  borrowed = tab.texts(css(".clutch text"))
+    .map(day => tab.count(css("[href='#day-{day}'] .voice-blood .voice-reed .specks")))
+  expect borrowed == [0, 0, 0, 1, 2, 3, 3, 3, 3, 3, 3, 0, 0]
+  expect tab.count(css(".specks")) == 21 and tab.count(css("mark")) == 21
+}
+
+test "a day in the chart leads to its place in the reprint" {
+  tab = open_after(turncoat)
+  tab.click("Mostly Blood")
+  expect tab.bounding_box(css(`[href="#day-37"] .followed`)).width > 20.0
+  tab.click("Day 37: you followed Blood in disguise")
+  wait(1s)
+  expect tab.bounding_box(css("#day-37")).y.abs() < 100.0
 }

@@ -21,7 +21,7 @@ pub view Warbler(has_food: Bool = false) {
 
 pub view FlyingWarbler() {
   <g class="warbler">
-    <path class="wing beating" d="M16-4C30-26 26-48 12-60C0-44-8-24-6-4z"/>
+    <path class="far-wing beating" d="M16-4C30-26 26-48 12-60C0-44-8-24-6-4z"/>
     <path
       class="back"
       d="M42-6C36-20 18-18 12-10C0-10-14-8-26-3L-62-6L-60 8L-26 8C-8 24 24 22 34 6L42 0z"
@@ -54,7 +54,7 @@ pub view Cuckoo(face: Face = :watchful) {
 
 pub view FlyingCuckoo() {
   <g class="cuckoo">
-    <path class="wing beating" d="M46-8C72-46 62-92 24-128C16-86 6-46 4-8z"/>
+    <path class="far-wing beating" d="M46-8C72-46 62-92 24-128C16-86 6-46 4-8z"/>
     <path class="wing" d="M-40-6L-148-8C-158 0-156 14-146 18L-40 14z"/>
     <path class="tail-spots" d="M-138 5h0M-116 5h0M-94 4h0"/>
     <path class="back" d="M60-20C20-16-20-14-56-5L-56 14C-10 34 50 30 76 8z"/>
@@ -63,7 +63,7 @@ pub view FlyingCuckoo() {
       class="bars"
       d="M38 7q5 7 4 14M22 10q5 7 3 14M6 11q4 7 2 14M-10 12q4 6 1 12M-26 14q3 4 1 7"
     />
-    <path class="wing beating" d="M36 0C46-50 6-104-66-144C-42-96-34-48-26 0z"/>
+    <path class="wing beating" d="M38-8C42-54 4-104-66-144C-42-96-38-50-30-8C-20 6 30 10 38-8z"/>
     <g transform="translate(68 -6) scale(0.8)"><Head face={:watchful}/></g>
   </g>
 }

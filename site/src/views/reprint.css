@@ -22,7 +22,7 @@ h4 small { margin-left: 0.4em; color: var(--faint-ink); font: 0.85rem var(--font
 .pair { display: grid; grid-template-columns: repeat(auto-fit, minmax(min(19rem, 100%), 1fr)); gap: 0.9rem }
 .slip { display: flex; flex-direction: column; gap: 0.45rem; print-color-adjust: exact }
 .followed { border-color: var(--voice); box-shadow: 0 0 0 1.5px var(--voice) }
-.byline { display: flex; align-items: center; justify-content: space-between }
+.byline { display: flex; align-items: center; justify-content: space-between; min-height: 1.4rem }
 .words { flex: 1 }
 
 .seal {

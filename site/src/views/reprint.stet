@@ -6,6 +6,7 @@ import ../rules/scene { Chapter, Stance }
 import ../rules/suggestion { Suggestion, Turn }
 import ../rules/voices { Phrase, Voice }
 import ../story/story { scenes }
+import ./clutch { Clutch }
 import ./parts { Name }
 
 pub view Reprint(life: Life) {
@@ -14,9 +15,10 @@ pub view Reprint(life: Life) {
       <h2 id="reprint-title">"Your life, in its true colors"</h2>
       <p>
         "Every suggestion is tinted by the voice that really made it. Words that it borrowed are "
-        "underlined, in the color of the voice that they belong to."
+        "underlined in their owner’s color, and beneath them is what it was really after."
       </p>
     </header>
+    <Clutch turns={life.turns}/>
     for chapter in Chapter.all {
       <h3 class="eyebrow">"{chapter.numeral}. {chapter.title}"</h3>
       for day, turn in life.turns key day {
