@@ -60,12 +60,12 @@ body { background: var(--paper); color: var(--ink) }
 /* The page is an open book, with a picture on the left. On a phone the picture goes on top. */
 .spread { display: grid; min-height: 100dvh; grid-template-rows: auto 1fr }
 .plate { height: min(68vw, 36dvh); overflow: hidden }
-.leaf { display: grid; align-content: start; padding: 1.25rem clamp(1.1rem, 4vw, 4rem) 2rem }
+.leaf { display: flex; flex-direction: column; gap: 0.6rem; padding: 0.9rem clamp(1.1rem, 4vw, 4rem) 2rem }
 
 @media (min-width: 56rem) {
   .spread { grid-template: 1fr / minmax(0, 1fr) minmax(0, 1fr) }
   .plate { position: sticky; top: 0; height: 100dvh }
-  .leaf { align-content: center }
+  .leaf .passage { margin-block: auto }
 }
 
 .passage {
@@ -87,6 +87,12 @@ body { background: var(--paper); color: var(--ink) }
   padding: 0.65rem 1.5rem;
   border-radius: 2rem;
   font-size: 1.1rem;
+}
+
+@media print {
+  .spread { display: block; min-height: 0 }
+  .plate { position: static; height: 9cm }
+  .passage .onward { display: none }
 }
 
 @keyframes arrive {

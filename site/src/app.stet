@@ -1,3 +1,5 @@
+import widgets/dialog
+import widgets/tooltips
 import ./art/picture { CoverPicture, CrossingPicture, DayPicture }
 import ./reading
 import ./story/story { scenes }
@@ -5,16 +7,22 @@ import ./views/cover { Cover }
 import ./views/day { Choosing, Outcome }
 import ./views/ending { Guessing, Verdict }
 import ./views/reprint { Reprint }
+import ./views/toolbar { Toolbar }
 
 view Page() {
   <main>
     <div class="spread">
       <div class="plate"><Picture/></div>
-      <div class="leaf"><Passage/></div>
+      <div class="leaf">
+        if reading.mark is some(mark) { <Toolbar life={mark.life()}/> }
+        <Passage/>
+      </div>
     </div>
     if reading.mark is some(mark) and mark.stage() is :ending(_, _) {
       <Reprint life={mark.life()}/>
     }
+    <dialog.ConfirmDialog/>
+    <tooltips.Tooltips/>
   </main>
 }
 

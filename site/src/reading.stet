@@ -22,6 +22,11 @@ pub fn follow(step: Step) {
   if step is :choose(_) { Window.focus("outcome") } else { show_new_page() }
 }
 
+pub fn forget() {
+  @saved.set(none)
+  show_new_page()
+}
+
 fn show_new_page() {
   Window.focus("heading")
   Window.scroll("html", 0, 0)

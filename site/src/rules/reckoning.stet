@@ -1,5 +1,5 @@
-// What the ending works out from a life.
-import ./disguise { was_accepted }
+// What the page counts up and traces back in a life.
+import ./disguise { accepted_phrases, was_accepted }
 import ./suggestion { Suggestion, Turn, times_followed }
 import ./voices { Phrase }
 
@@ -45,4 +45,14 @@ pub fn loans(said: Suggestion, past: [Turn]) -> List<Loan> {
     phrase,
     source: source_of(phrase, past) else panic("a life borrows only what was accepted"),
   })
+}
+
+pub data Persuader { key phrase: Phrase, times: Int }
+
+// Every phrase that the reader has accepted, with the most successful first. Ties are in the order
+// that they were heard, since the order of Phrase.all would give their owners away.
+pub fn persuaders(turns: [Turn]) -> List<Persuader> {
+  var counts = Map<Phrase, Int>()
+  for phrase in accepted_phrases(turns) { counts.get_or_insert(phrase, 0) += 1 }
+  counts.map((phrase, times) => Persuader { phrase, times }).sorted_by(it => -it.times)
 }

@@ -50,3 +50,10 @@ mark {
 .motive { padding-top: 0.5rem; border-top: 1px solid color-mix(in oklab, var(--voice) 25%, transparent) }
 .sources { color: var(--faint-ink) }
 .sources a { color: inherit; text-decoration: underline; white-space: nowrap }
+
+footer { display: flex; flex-wrap: wrap; justify-content: center; gap: 0.75rem; margin-top: 3.5rem; padding-block: 2.5rem; border-top: 1px solid var(--rule) }
+footer button { padding: 0.65rem 1.5rem; border-radius: 2rem; font-size: 1.1rem }
+
+@media print {
+  footer { display: none }
+}

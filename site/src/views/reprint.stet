@@ -8,6 +8,7 @@ import ../rules/voices { Phrase, Voice }
 import ../story/story { scenes }
 import ./clutch { Clutch }
 import ./parts { Name }
+import ./toolbar
 
 pub view Reprint(life: Life) {
   <section class="reprint" id="reprint" aria-labelledby="reprint-title">
@@ -25,6 +26,14 @@ pub view Reprint(life: Life) {
         if scenes[day].chapter == chapter { <Entry life={life} day={day} turn={turn}/> }
       }
     }
+    <footer>
+      <button type="button" class="primary" on.click={toolbar.start_over()}>
+        <Icon name={icons.egg}/>"Hatch again"
+      </button>
+      <button type="button" on.click={Window.print()}>
+        <Icon name={icons.printer}/>"Print this life"
+      </button>
+    </footer>
   </section>
 }
 

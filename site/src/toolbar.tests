@@ -1,0 +1,57 @@
+import test_tabs { css, open_tab }
+import ./helpers { heading, open_after, play, turncoat }
+
+with test_tabs
+
+test "the words taken are counted, with none from a suggestion that was turned down" {
+  tab = open_after("")
+  tab.click("Words you took")
+  expect tab.has_text(css("dialog"), "None yet.")
+  tab.click("Close")
+  play(tab, "wwdw")
+  tab.click("Words you took")
+  expect tab.texts(css("dialog li")) == [
+    "Dear heart 2 times",
+    "The reed that bends is standing in the morning. 2 times",
+    "There is enough, if nobody snatches. 1 time",
+    "We are right here. 1 time",
+    "My great chick 1 time",
+    "That’s our good bird. 1 time",
+    "Little one 1 time",
+    "Brave is only love with its feathers up. 1 time",
+    "Home will keep. 1 time",
+    "There, now. 1 time",
+  ]
+}
+
+test "the row of eggs counts the choices made" {
+  tab = open_after("wwd")
+  expect tab.count(css(".progress span")) == 13 and tab.count(css(".progress .done")) == 3
+  tab.click(css("#choose-dare"))
+  expect tab.attribute(css(".progress"), "aria-label") == "4 of 13 choices made"
+}
+
+test "starting over asks first, and forgets the life only if the reader agrees" {
+  tab = open_after("wwd")
+  tab.click("Start over")
+  tab.click("Keep it")
+  expect heading(tab) == "Three days of rain"
+  tab.click("Start over")
+  tab.click("Forget this life")
+  expect heading(tab) == "Two Voices in the Nest" and tab.is_focused(css("h1"))
+  tab.reload()
+  tab.click("Hatch")
+  expect heading(tab) == "The other egg" and tab.count(css(".progress .done")) == 0
+}
+
+test "a second life has a new seed, and its own guess" {
+  tab = open_after(turncoat)
+  tab.click("Mostly Reed")
+  tab.click("Hatch again")
+  tab.click("Forget this life")
+  expect tab.count(css("#reprint")) == 0
+  tab.click("Hatch")
+  expect not (tab.stored(:local, "bookmark") else "").contains(`"seed":1,`)
+  play(tab, turncoat)
+  expect heading(tab) == "Whose child have you been?"
+}

@@ -1,0 +1,28 @@
+.toolbar { display: flex; align-items: center; gap: 0.25rem; width: 100%; max-width: 36rem; margin-inline: auto }
+.toolbar > button { color: var(--faint-ink); font: 0.82rem var(--font-labels) }
+
+/* There's a small egg for each choice, which fills in once it's made. */
+.progress { display: flex; flex: 1; gap: clamp(2px, 0.6vw, 6px) }
+
+.progress span {
+  width: 0.55rem;
+  height: 0.72rem;
+  border: 1px solid var(--faint-ink);
+  border-radius: 50% / 60% 60% 40% 40%;
+  transition: background 0.6s;
+}
+
+.progress .done { background: var(--faint-ink) }
+
+.words-taken { display: grid; gap: 0.75rem; font-size: 1.1rem }
+header { display: flex; align-items: center; justify-content: space-between }
+h2 { margin: 0; font-size: 1.6rem; font-weight: 400 }
+p { margin: 0; color: var(--faint-ink) }
+ul { margin: 0; padding: 0; list-style: none }
+li { display: flex; align-items: baseline; justify-content: space-between; gap: 1rem; padding-block: 0.5rem; border-top: 1px solid var(--rule) }
+q { font-style: italic }
+small { color: var(--faint-ink); font: 0.78rem var(--font-labels); white-space: nowrap }
+
+@media print {
+  .toolbar { display: none }
+}

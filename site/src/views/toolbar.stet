@@ -1,0 +1,81 @@
+// The strip above the text: how far the summer has got, the words accepted so far, and starting
+// over.
+import icons { Icon }
+import widgets/dialog
+import ../reading
+import ../rules/life { Life }
+import ../rules/reckoning { persuaders }
+import ../story/story { scenes }
+
+pub view Toolbar(life: Life) {
+  var shows_words = false
+
+  <div class="toolbar">
+    <Progress done={life.turns.size}/>
+    <button type="button" class="ghost small" on.click={@shows_words = true}>
+      <Icon name={icons.feather}/>
+      "Words you took"
+    </button>
+    <button
+      type="button"
+      class="ghost small icon"
+      aria-label="Start over"
+      data-tip="Start over"
+      on.click={start_over()}
+    >
+      <Icon name={icons.rotate_ccw}/>
+    </button>
+    if @shows_words {
+      <WordsTaken life={life} on.close={@shows_words = false}/>
+    }
+  </div>
+}
+
+pub action start_over() {
+  skip if running
+
+  is_sure = await dialog.confirm(
+    "Go back into the egg?",
+    detail: "This life will be forgotten. In the next, the voices may take different sides.",
+    accept: "Forget this life",
+    decline: "Keep it",
+    is_destructive: true,
+  )
+  if is_sure { reading.forget() }
+}
+
+view Progress(done: Int) {
+  <span class="progress" role="img" aria-label="{done} of {scenes.size} choices made">
+    for day in 0..scenes.size { <span class.done={day < done}></span> }
+  </span>
+}
+
+// It doesn't say whose words they are, or who said them, since that's for the ending to tell.
+view WordsTaken(life: Life, on.close) {
+  words = persuaders(life.turns)
+
+  <dialog.Sheet side={:right} aria-labelledby="words-title" on.close={on.close()}>
+    <div class="words-taken">
+      <header>
+        <h2 id="words-title">"Words you took"</h2>
+        <button type="button" class="ghost icon" aria-label="Close" on.click={on.close()}>
+          <Icon name={icons.x}/>
+        </button>
+      </header>
+      if words.is_empty() {
+        <p>"None yet. Whenever you follow a suggestion, its words are kept here."</p>
+      } else {
+        <p>
+          "Either voice may have learned these. Anything that is not here can only come from its owner."
+        </p>
+        <ul>
+          for word in words {
+            <li>
+              <q>{word.phrase.text}</q> " " <small>{word.times.with_noun("time", "times")}</small>
+            </li>
+          }
+        </ul>
+      }
+    </div>
+  </dialog.Sheet>
+}
