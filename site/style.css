@@ -58,7 +58,7 @@ body { background: var(--paper); color: var(--ink) }
 }
 
 /* The page is an open book, with a picture on the left. On a phone the picture goes on top. */
-.spread { display: grid; min-height: 100dvh; grid-template-rows: auto 1fr }
+.spread { display: grid; min-height: 100dvh; grid-template: auto 1fr / minmax(0, 1fr) }
 .plate { height: min(68vw, 36dvh); overflow: hidden }
 .leaf { display: flex; flex-direction: column; gap: 0.6rem; padding: 0.9rem clamp(1.1rem, 4vw, 4rem) 2rem }
 

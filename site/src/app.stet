@@ -1,6 +1,7 @@
 import widgets/dialog
 import widgets/tooltips
 import ./art/picture { CoverPicture, CrossingPicture, DayPicture }
+import ./keys
 import ./reading
 import ./story/story { scenes }
 import ./views/cover { Cover }
@@ -10,7 +11,7 @@ import ./views/reprint { Reprint }
 import ./views/toolbar { Toolbar }
 
 view Page() {
-  <main>
+  <main on.keydown={keys.press(event)}>
     <div class="spread">
       <div class="plate"><Picture/></div>
       <div class="leaf">

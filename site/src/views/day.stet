@@ -1,5 +1,7 @@
 // One day of the story, before and after the reader decides.
 import icons { Icon }
+import widgets/shortcuts { KeyCaps }
+import ../keys { key_for }
 import ../reading
 import ../rules/life { Life }
 import ../rules/scene { Scene, Stance }
@@ -19,9 +21,11 @@ pub view Choosing(life: Life, day: Int, offer: Offer) {
         <PageButton
           class="plain choice"
           id="choose-{stance.name}"
+          aria-keyshortcuts={key_for(stance)}
           on.press={reading.follow(:choose(stance))}
         >
           <Slip said={offer.suggestion(stance)} is_signed={day < signed_days}/>
+          <span class="key" aria-hidden="true"><KeyCaps keys={key_for(stance)}/></span>
         </PageButton>
       }
     </div>
@@ -33,7 +37,12 @@ pub view Outcome(life: Life, day: Int, turn: Turn) {
     <Telling life={life} today={scenes[day]}/>
     <p class="prompt">"You listened to this."</p>
     <Slip said={turn.accepted()} is_signed={day < signed_days}/>
-    <div class="outcome" id="outcome" tabindex="-1">
+    <div
+      class="outcome"
+      id="outcome"
+      tabindex="-1"
+      on.keydown.enter={if event.target_is_self and not event.repeat { reading.follow(:go_on) }}
+    >
       <p>{turn.accepted().deed.outcome}</p>
       <PageButton class="primary onward" on.press={reading.follow(:go_on)}>
         "Go on"

@@ -2,7 +2,7 @@
 .toolbar > button { color: var(--faint-ink); font: 0.82rem var(--font-labels) }
 
 /* There's a small egg for each choice, which fills in once it's made. */
-.progress { display: flex; flex: 1; gap: clamp(2px, 0.6vw, 6px) }
+.progress { display: flex; flex: 1; min-width: 0; gap: clamp(2px, 0.6vw, 6px) }
 
 .progress span {
   width: 0.55rem;

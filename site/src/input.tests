@@ -1,0 +1,53 @@
+// The ways that people press things, and the screens that they do it on.
+import test_tabs { css, open_tab }
+import ./helpers { heading, open_after, turncoat }
+
+with test_tabs
+
+test "the story can be read with 1, 2 and Enter" {
+  tab = open_after("")
+  tab.press("2")
+  expect tab.has_text(css("#outcome"), "The warblers call her Pip.")
+  tab.press("1")
+  expect tab.count(css(".progress .done")) == 1
+  tab.press("enter")
+  expect heading(tab) == "A mouth like a poppy"
+  tab.press("enter")
+  tab.press("1")
+  expect tab.has_text(css("#outcome"), "It works beautifully.")
+}
+
+test "a number pressed in a dialog decides nothing" {
+  tab = open_after("w")
+  tab.click("Words you took")
+  tab.press("1")
+  tab.press("escape")
+  expect tab.count(css("dialog")) == 0 and tab.count(css(".choice")) == 2
+}
+
+test "the second half of a double click doesn't answer the page that comes next" {
+  tab = open_after("w")
+  tab.resize(1280, 720)
+  tab.double_click(css("#choose-wait"))
+  expect tab.is_visible("Go on") and tab.count(css(".progress .done")) == 2
+  tab.double_click("Go on")
+  expect heading(tab) == "The crow" and tab.count(css(".choice")) == 2
+}
+
+test "the cover, a day and the ending all fit a small phone" {
+  set_time_limit(120s)
+  tab = open_tab("/")
+  tab.resize(320, 600)
+  expect not tab.overflows_horizontally(css("html"))
+  tab.click("Hatch")
+  expect not tab.overflows_horizontally(css("html"))
+  ending = open_after(turncoat)
+  ending.resize(320, 600)
+  ending.click("Mostly Reed")
+  expect not ending.overflows_horizontally(css("html"))
+}
+
+test "pressing things at random breaks nothing" {
+  set_time_limit(120s)
+  open_after("wwdwwwwdww").run_random_steps(40)
+}
