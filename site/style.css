@@ -47,7 +47,7 @@ body { background: var(--paper); color: var(--ink) }
   background: color-mix(in oklab, var(--voice) 11%, var(--slip));
 }
 
-.slip :is(.urging, .reasons) { display: block }
+.slip :is(.urging, .reasons) { display: block; text-wrap: pretty }
 .slip .reasons { font-style: italic }
 
 .eyebrow {
@@ -59,13 +59,21 @@ body { background: var(--paper); color: var(--ink) }
 
 /* The page is an open book, with a picture on the left. On a phone the picture goes on top. */
 .spread { display: grid; min-height: 100dvh; grid-template: auto 1fr / minmax(0, 1fr) }
-.plate { height: min(68vw, 36dvh); overflow: hidden }
+.plate { height: min(68vw, 38dvh); overflow: hidden }
 .leaf { display: flex; flex-direction: column; gap: 0.6rem; padding: 0.9rem clamp(1.1rem, 4vw, 4rem) 2rem }
 
-@media (min-width: 56rem) {
+/* If there's room, the picture stays in sight, since it changes with each choice. */
+@media (min-height: 40rem) {
+  .plate { position: sticky; top: 0; z-index: 1 }
+}
+
+@media (min-width: 56rem), (min-width: 36rem) and (orientation: landscape) {
   .spread { grid-template: 1fr / minmax(0, 1fr) minmax(0, 1fr) }
   .plate { position: sticky; top: 0; height: 100dvh }
-  .leaf .passage { margin-block: auto }
+
+  /* The text hangs from a fixed height, so that it doesn't jump when an outcome is added. */
+  .leaf .passage { margin-top: max(0rem, 50dvh - 21rem) }
+  .leaf .cover { margin-block: auto }
 }
 
 .passage {

@@ -1,5 +1,5 @@
 .cover { gap: 1.25rem }
-.cover h1 { font-size: 3.1em; line-height: 1 }
+.cover h1 { font-size: min(3.1em, 11vw); line-height: 1 }
 .cover h1 em { display: block }
 
 .introductions {

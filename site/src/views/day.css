@@ -26,4 +26,4 @@
 
 /* The telling is already on the screen, so only the outcome fades in. */
 .settled { animation: none }
-.outcome { display: grid; gap: 1.1rem; animation: arrive 0.8s both }
+.outcome { display: grid; gap: 1.1rem; scroll-margin-bottom: 1.5rem; animation: arrive 0.8s both }
