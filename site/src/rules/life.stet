@@ -7,6 +7,9 @@ import ./scene { Episode, Quarrel, Scene, Stance }
 import ./suggestion { Offer, Turn, speak_plainly, times_followed }
 import ./voices { Voice }
 
+// The voices sign their suggestions for this many days.
+pub const signed_days = 3
+
 pub type Life { pub readonly seed: u32, pub readonly turns: List<Turn> }
   claim @turns.size <= scenes.size
   claim every day, turn in @turns { is_honest(turn.offer, @seed, @turns[..day]) }
@@ -48,6 +51,14 @@ pub fn Life.offer(self) -> Offer? {
   claim (result is none) == @is_over()
   claim if result is some(offer) { is_honest(offer, @seed, @turns) }
 
+  // The reader is never deceived while the voices give their names, or by the voice that's ahead.
+  claim if result is some(offer) {
+    every said in [offer.dare, offer.wait] {
+      is_ahead = times_followed(@turns, said.author) > times_followed(@turns, said.author.rival())
+      if @turns.size < signed_days or is_ahead { not said.is_disguised() }
+    }
+  }
+
   if @is_over() { return none }
   day = @turns.size
   quarrel = quarrel_on(day, @seed)
@@ -84,8 +95,17 @@ pub fn Life.family(self) -> Voice? {
 
 // The life that these picks lead to. Any beyond the last day are ignored.
 pub fn replay(seed: u32, picks: [Stance]) -> Life {
+  claim result.seed == seed and result.turns.size == min(picks.size, scenes.size)
+  claim every day, turn in result.turns { turn.pick == picks[day] }
+
   var life = Life(seed)
-  for pick in picks { life.choose(pick) }
+  for done, pick in picks {
+    invariant life.seed == seed and life.turns.size == min(done, scenes.size)
+    invariant every day, turn in life.turns { turn.pick == picks[day] }
+
+    life.choose(pick)
+  }
+
   life
 }
 

@@ -14,6 +14,8 @@ pub data Suggestion {
 pub fn Suggestion.phrases(self) -> List<Phrase> { [@pet_name, @reason, @refrain] }
 
 pub fn Suggestion.says(self, phrase: Phrase) -> Bool {
+  claim result == @phrases().has(phrase)
+
   phrase == @pet_name or phrase == @reason or phrase == @refrain
 }
 

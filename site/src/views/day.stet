@@ -3,14 +3,11 @@ import icons { Icon }
 import widgets/shortcuts { KeyCaps }
 import ../keys { key_for }
 import ../reading
-import ../rules/life { Life }
+import ../rules/life { Life, signed_days }
 import ../rules/scene { Scene, Stance }
 import ../rules/suggestion { Offer, Suggestion, Turn }
 import ../story/story { scenes }
 import ./parts { Name, PageButton }
-
-// The voices sign their suggestions for this many days, which is as long as neither can borrow.
-const signed_days = 3
 
 pub view Choosing(life: Life, day: Int, offer: Offer) {
   <article class="passage">
