@@ -27,7 +27,7 @@ pub fn cunning(voice: Voice, past: [Turn]) -> Int {
 
 // The phrases that have persuaded the reader, each as often as it did.
 pub fn accepted_phrases(past: [Turn]) -> List<Phrase> {
-  claim every phrase in result { was_accepted(phrase, past) }
+  claim every phrase: Phrase { result.has(phrase) == was_accepted(phrase, past) }
 
   past.flat_map(turn => turn.accepted().phrases())
 }
@@ -43,6 +43,12 @@ pub spec fn borrows_fairly(said: Suggestion, past: [Turn]) -> Bool {
   }
 }
 
+spec fn can_be_replaced(own: Phrase, past: [Turn]) -> Bool {
+  any other: Phrase {
+    other.kind == own.kind and other.owner != own.owner and was_accepted(other, past)
+  }
+}
+
 // The loser takes its rival's pet names first, then its reasons, and last its refrains.
 pub fn disguise(plain: Suggestion, past: [Turn], edit dice: Rng) -> Suggestion {
   proved require not plain.is_disguised()
@@ -50,6 +56,11 @@ pub fn disguise(plain: Suggestion, past: [Turn], edit dice: Rng) -> Suggestion {
   claim result.author == plain.author and result.deed == plain.deed
   claim result.reason.kind == plain.reason.kind
   claim if loser(past) != plain.author or past.size <= patience { result == plain }
+
+  // A loser that has been turned down four times does borrow a reason, if there's one to be had.
+  claim if loser(past) == plain.author and times_followed(past, plain.author.rival()) >= 4 {
+    (result.reason.owner != plain.author) == can_be_replaced(plain.reason, past)
+  }
 
   depth = cunning(plain.author, past)
   var said = plain
@@ -64,6 +75,7 @@ pub fn disguise(plain: Suggestion, past: [Turn], edit dice: Rng) -> Suggestion {
 fn borrow(own: Phrase, past: [Turn], edit dice: Rng) -> Phrase {
   claim result == own or was_accepted(result, past)
   claim result.kind == own.kind
+  claim (result.owner != own.owner) == can_be_replaced(own, past)
 
   loot =
     accepted_phrases(past).filter(phrase => phrase.kind == own.kind and phrase.owner != own.owner)
