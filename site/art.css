@@ -42,7 +42,7 @@
 .stirring { transform-origin: 376px 500px; animation: stir 4s ease-in-out infinite }
 
 .murmur path { fill: none; stroke: var(--voice); stroke-width: 2; stroke-linecap: round; stroke-dasharray: 1 7 }
-.murmur text { fill: var(--voice); font-size: 25px; font-style: italic }
+.murmur text { fill: var(--voice); font-size: 23px; font-style: italic }
 
 .figures { animation: arrive 0.7s both }
 .warbler { --back: #9a6c3c; --wing: #74502b; --breast: #f4e4c2; --legs: #5a4028 }

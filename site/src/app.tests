@@ -89,3 +89,14 @@ test "the story can be read when the browser won't save it" {
   play(tab, "dw")
   expect heading(tab) == "The crow"
 }
+
+test "the picture shows what became of the other egg" {
+  stance = each(Stance.dare, Stance.wait)
+  tab = open_after("")
+  expect tab.count(css(".stage .egg")) == 1 and tab.count(css(".pip")) == 0
+  tab.click(css("#choose-{stance.name}"))
+  pips = if stance == :wait { 1 } else { 0 }
+  expect tab.count(css(".stage .egg")) == 0 and tab.count(css(".pip")) == pips
+  tab.click("Go on")
+  expect tab.count(css(".pip")) == pips
+}

@@ -102,7 +102,7 @@ view Head(face: Face, is_blind: Bool = false) {
 
 // The cuckoo's foster sister, as a chick.
 pub view Pip() {
-  <g class="warbler">
+  <g class="warbler pip">
     <path class="tufts" d="M2-42l-4-9M9-43l1-9"/>
     <path class="back" d="M-22 0C-28-16-16-28-8-28C-8-48 22-48 22-28C26-18 24-6 18 0z"/>
     <path class="breast" d="M22-25C26-16 24-6 18 0H0C8-6 10-16 10-24z"/>

@@ -25,15 +25,15 @@ pub view OtherEgg(pick: Stance?) {
 
 pub view RedMouth(pick: Stance?, has_pip: Bool) {
   <Nest>
-    if has_pip { <At x={476} y={492} size={1.2}><Pip/></At> }
+    if has_pip { <At x={456} y={496} size={1.2}><Pip/></At> }
     <At x={366} y={496} size={if pick == :dare { 1.4 } else { 1.15 }}>
       <Nestling face={if pick == :wait { Face.asleep } else { :gaping }} is_bare={true}/>
     </At>
   </Nest>
-  <At x={542} y={390} size={1.3} tilt={24} faces_left={true}>
-    <Warbler has_food={pick != :wait}/>
-  </At>
-  if pick != :wait {
+  if pick == :wait {
+    <At x={526} y={468} size={1.3} faces_left={true} tilt={-20}><Warbler/></At>
+  } else {
+    <At x={542} y={390} size={1.3} tilt={24} faces_left={true}><Warbler has_food={true}/></At>
     <At x={250} y={230} size={1.1} tilt={14}><FlyingWarbler/></At>
   }
   if pick == :dare {

@@ -44,13 +44,13 @@ pub view Unhatched() {
     <g class="stirring"><At x={376} y={450} size={1.25} tilt={-8}><Egg/></At></g>
   </Nest>
   <g class="murmur voice-blood">
-    <path id="blood-murmur" d="M110 214C170 150 280 140 336 200S340 330 366 384"/>
+    <path id="blood-murmur" d="M146 212C196 156 290 146 340 204S340 330 366 384"/>
     <text dy="-9">
       <textPath href="#blood-murmur" startOffset="6">"You knew this in the egg…"</textPath>
     </text>
   </g>
   <g class="murmur voice-reed">
-    <path id="reed-murmur" d="M392 384C420 330 380 260 450 206S630 160 700 206"/>
+    <path id="reed-murmur" d="M392 384C420 330 380 260 450 206S600 166 654 196"/>
     <text dy="-9">
       <textPath href="#reed-murmur" startOffset="190">"We are right here…"</textPath>
     </text>
