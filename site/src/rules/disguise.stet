@@ -43,7 +43,7 @@ pub spec fn borrows_fairly(said: Suggestion, past: [Turn]) -> Bool {
   }
 }
 
-spec fn can_be_replaced(own: Phrase, past: [Turn]) -> Bool {
+pub spec fn can_be_replaced(own: Phrase, past: [Turn]) -> Bool {
   any other: Phrase {
     other.kind == own.kind and other.owner != own.owner and was_accepted(other, past)
   }

@@ -2,7 +2,7 @@
 // a life that breaks them.
 import random
 import ../story/story { scenes }
-import ./disguise { borrows_fairly, disguise }
+import ./disguise { borrows_fairly, can_be_replaced, disguise, loser }
 import ./scene { Episode, Quarrel, Scene, Stance }
 import ./suggestion { Offer, Turn, speak_plainly, times_followed }
 import ./voices { Voice }
@@ -56,6 +56,15 @@ pub fn Life.offer(self) -> Offer? {
     every said in [offer.dare, offer.wait] {
       is_ahead = times_followed(@turns, said.author) > times_followed(@turns, said.author.rival())
       if @turns.size < signed_days or is_ahead { not said.is_disguised() }
+    }
+  }
+
+  // A much ignored loser gives its own reason only if it has none of its rival's to give.
+  claim if result is some(offer) {
+    every said in [offer.dare, offer.wait] {
+      if loser(@turns) == said.author and times_followed(@turns, said.author.rival()) >= 4 {
+        said.reason.owner != said.author or not can_be_replaced(said.reason, @turns)
+      }
     }
   }
 
