@@ -6,6 +6,7 @@ with test_tabs
 test "the ending goes by the true authors, whatever the reader guesses" {
   tab = open_after(turncoat)
   expect heading(tab) == "Whose child have you been?" and tab.count(css(".tally")) == 0
+  expect tab.attribute(css(".stage"), "aria-label") == "A cuckoo crosses the sea in a mist."
   tab.click("Mostly Reed")
   expect heading(tab) == "You fly with the cuckoos"
   expect tab.is_visible("You thought that it was mostly Reed. It was Blood.")
@@ -34,8 +35,9 @@ test "a reader who followed Blood only over the egg flies with the warblers, wit
 test "the reprint has every suggestion word for word, tinted by its author" {
   set_time_limit(120s)
   tab = open_after("")
-  var heard = List<Text>(), outcomes = List<Text>()
+  var heard = List<Text>(), tellings = List<Text>(), outcomes = List<Text>()
   for stance in stances(turncoat) {
+    tellings.append(tab.texts(css(".telling")))
     heard.append(tab.texts(css(".urging, .reasons")))
     tab.click(css("#choose-{stance.name}"))
     outcomes.append(tab.texts(css("#outcome > p")))
@@ -45,7 +47,9 @@ test "the reprint has every suggestion word for word, tinted by its author" {
   expect tab.count(css("#reprint")) == 0
   tab.click("Mostly Blood")
   expect heard.size == 52 and tab.texts(css(".urging, .reasons")) == heard
-  expect tab.texts(css(".result")) == outcomes
+  expect tab.texts(css(".telling")) == tellings and tab.texts(css(".result")) == outcomes
+  expect tab.texts(css("h3")) == ["I. Hunger", "II. Flying lessons", "III. Departure"]
+  expect tab.texts(css("h3 + .entry small")) == ["Day 1", "Day 22", "Day 52"]
   expect initials(tab.texts(css(".slip:first-child .name"))) == "BBRBBRRBRRBRB"
   expect initials(tab.texts(css(".slip:last-child .name"))) == "RRBRRBBRBBRBR"
   expect initials(tab.texts(css(".slip.followed .name"))) == "RRRRRBBBBBBRB"
@@ -88,6 +92,8 @@ test "the chart joins the suggestions that were followed, and speckles what was 
   borrowed = tab.texts(css(".clutch text"))
     .map(day => tab.count(css("[href='#day-{day}'] .voice-blood .voice-reed .specks")))
   expect borrowed == [0, 0, 0, 1, 2, 3, 3, 3, 3, 3, 3, 0, 0]
+  expect tab.attribute(css("[href='#day-12'] .band:has(.specks)"), "transform")
+    == "translate(0 -18)"
   expect tab.count(css(".specks")) == 21 and tab.count(css("mark")) == 21
 }
 

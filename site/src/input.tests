@@ -26,12 +26,20 @@ test "a number pressed in a dialog decides nothing" {
 }
 
 test "the second half of a double click doesn't answer the page that comes next" {
-  tab = open_after("w")
+  tab = open_tab("/")
   tab.resize(1280, 720)
+  pressed = tab.bounding_box("Hatch")
+  tab.double_click("Hatch")
+  expect heading(tab) == "The other egg" and tab.count(css(".choice")) == 2
+
+  // This is what makes it a fair test: a choice has arrived under the pointer.
+  beneath = tab.bounding_box(css("#choose-wait"))
+  expect beneath.y < pressed.y + pressed.height / 2.0 < beneath.y + beneath.height
+
   tab.double_click(css("#choose-wait"))
-  expect tab.is_visible("Go on") and tab.count(css(".progress .done")) == 2
+  expect tab.is_visible("Go on") and tab.count(css(".progress .done")) == 1
   tab.double_click("Go on")
-  expect heading(tab) == "The crow" and tab.count(css(".choice")) == 2
+  expect heading(tab) == "A mouth like a poppy" and tab.count(css(".choice")) == 2
 }
 
 test "the cover, a day and the ending all fit a small phone" {

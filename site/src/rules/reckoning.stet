@@ -28,6 +28,9 @@ pub fn tally(turns: [Turn]) -> Tally {
 // Whether the summer could easily have gone the other way.
 pub fn Tally.is_close(self) -> Bool { (@blood - @reed).abs() <= 3 }
 
+expect Tally { blood: 5, reed: 8, disguises: 0, fooled: 0 }.is_close()
+expect not Tally { blood: 9, reed: 4, disguises: 0, fooled: 0 }.is_close()
+
 // The first day on which the reader accepted a suggestion with this phrase in it.
 pub fn source_of(phrase: Phrase, past: [Turn]) -> Int? {
   claim (result is none) == not was_accepted(phrase, past)
