@@ -3,7 +3,7 @@
 import ../rules/suggestion { Suggestion, Turn }
 import ../rules/voices { Voice }
 import ../story/story { scenes }
-import ./parts { Name }
+import ./name { Name }
 
 const column_width = 60
 const band_height = 18

@@ -1,7 +1,7 @@
 import icons { Icon }
 import ../reading
 import ../rules/voices { Voice }
-import ./parts { Name, PageButton }
+import ./name { Name }
 
 pub view Cover() {
   <article class="passage cover">
@@ -14,10 +14,10 @@ pub view Cover() {
     <p>
       "Follow whichever you like. But the one that you ignore is listening, and it is a good mimic."
     </p>
-    <PageButton class="primary onward" on.press={reading.hatch()}>
+    <button class="primary onward" on.click={reading.hatch()}>
       "Hatch"
       <Icon name={icons.egg}/>
-    </PageButton>
+    </button>
   </article>
 }
 

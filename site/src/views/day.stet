@@ -7,7 +7,7 @@ import ../rules/life { Life, signed_days }
 import ../rules/scene { Scene, Stance }
 import ../rules/suggestion { Offer, Suggestion, Turn }
 import ../story/story { scenes }
-import ./parts { Name, PageButton }
+import ./name { Name }
 
 pub view Choosing(life: Life, day: Int, offer: Offer) {
   <article class="passage">
@@ -15,15 +15,15 @@ pub view Choosing(life: Life, day: Int, offer: Offer) {
     <p class="prompt" id="prompt">{prompt(day)}</p>
     <div class="choices" role="group" aria-labelledby="prompt">
       for stance in Stance.all {
-        <PageButton
+        <button
           class="plain choice"
           id="choose-{stance.name}"
           aria-keyshortcuts={key_for(stance)}
-          on.press={reading.follow(:choose(stance))}
+          on.click={reading.follow(:choose(stance))}
         >
           <Slip said={offer.suggestion(stance)} is_signed={day < signed_days}/>
           <span class="key" aria-hidden="true"><KeyCaps keys={key_for(stance)}/></span>
-        </PageButton>
+        </button>
       }
     </div>
   </article>
@@ -41,10 +41,10 @@ pub view Outcome(life: Life, day: Int, turn: Turn) {
       on.keydown.enter={if event.target_is_self and not event.repeat { reading.follow(:go_on) }}
     >
       <p>{turn.accepted().deed.outcome}</p>
-      <PageButton class="primary onward" on.press={reading.follow(:go_on)}>
+      <button class="primary onward" on.click={reading.follow(:go_on)}>
         "Go on"
         <Icon name={icons.arrow_right}/>
-      </PageButton>
+      </button>
     </div>
   </article>
 }

@@ -5,7 +5,7 @@ import ../rules/life { Life }
 import ../rules/reckoning { Tally, tally }
 import ../rules/voices { Voice }
 import ../story/endings
-import ./parts { Name, PageButton }
+import ./name { Name }
 
 pub view Guessing() {
   <article class="passage">
@@ -19,14 +19,14 @@ pub view Guessing() {
     </p>
     <div class="guesses">
       for voice in Voice.all {
-        <PageButton
+        <button
           class="plain tinted guess voice-{voice.name}"
           aria-label="Mostly {voice.title}"
-          on.press={reading.follow(:guess(voice))}
+          on.click={reading.follow(:guess(voice))}
         >
           "Mostly"
           <Name voice={voice}/>
-        </PageButton>
+        </button>
       }
     </div>
   </article>

@@ -7,7 +7,7 @@ import ../rules/suggestion { Suggestion, Turn }
 import ../rules/voices { Phrase, Voice }
 import ../story/story { scenes }
 import ./clutch { Clutch }
-import ./parts { Name }
+import ./name { Name }
 import ./toolbar
 
 pub view Reprint(life: Life) {
