@@ -52,7 +52,7 @@ These are **only tested**:
 - Reloading, two tabs, a damaged or full storage, double clicks, the keys and a small phone.
 
 Nothing checks that the prose is true to itself, as in whether an outcome describes its deed. The
-pictures and dark mode were checked by eye, and the printed page wasn't checked.
+pictures, dark mode and the print styles were checked only by eye, on a screen.
 
 ## Where things are
 

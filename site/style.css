@@ -99,7 +99,7 @@ body { background: var(--paper); color: var(--ink) }
 
 @media print {
   .spread { display: block; min-height: 0 }
-  .plate { position: static; height: 9cm }
+  .plate { position: static; height: 13cm }
   .passage .onward { display: none }
 }
 
