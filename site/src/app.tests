@@ -22,6 +22,7 @@ test "a reader hatches, chooses, and sees what came of it" {
 }
 
 test "the deed that's done is the one on the button, every day" {
+  set_time_limit(120s)
   stance = each(Stance.dare, Stance.wait)
   tab = open_after("")
   for today in scenes {

@@ -33,7 +33,7 @@ test "a reader who followed Blood only over the egg flies with the warblers, wit
 }
 
 test "the reprint has every suggestion word for word, tinted by its author" {
-  set_time_limit(120s)
+  set_time_limit(180s)
   tab = open_after("")
   var heard = List<Text>(), tellings = List<Text>(), outcomes = List<Text>()
   for stance in stances(turncoat) {

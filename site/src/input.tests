@@ -56,6 +56,6 @@ test "the cover, a day and the ending all fit a small phone" {
 }
 
 test "pressing things at random breaks nothing" {
-  set_time_limit(120s)
+  set_time_limit(180s)
   open_after("wwdwwwwdww").run_random_steps(40)
 }

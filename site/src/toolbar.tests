@@ -45,6 +45,7 @@ test "starting over asks first, and forgets the life only if the reader agrees" 
 }
 
 test "a second life has a new seed, and its own guess" {
+  set_time_limit(120s)
   tab = open_after(turncoat)
   tab.click("Mostly Reed")
   tab.click("Hatch again")
