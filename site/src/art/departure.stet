@@ -20,11 +20,11 @@ pub view LastBeakful(pick: Stance?) {
 }
 
 pub view Sleepless(pick: Stance?) {
-  <At x={420} y={520}><BentReed/></At>
+  <At x={420} y={520} faces_left={true}><BentReed/></At>
   if pick == :dare {
     <At x={490} y={290} tilt={-20}><FlyingCuckoo/></At>
   } else {
-    <At x={430} y={520} size={1.2} faces_left={true} tilt={if pick is none { -16 } else { 0 }}>
+    <At x={430} y={520} size={1.2} faces_left={true} tilt={if pick is none { -8 } else { 0 }}>
       <Cuckoo face={if pick is none { Face.watchful } else { :asleep }}/>
     </At>
   }
