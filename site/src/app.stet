@@ -11,7 +11,8 @@ import ./views/reprint { Reprint }
 import ./views/toolbar { Toolbar }
 
 view Page() {
-  <main on.keydown={keys.press(event)}>
+  // This hears keys wherever the focus is, except that a button keeps its own Enter.
+  <main on.keydown={keys.press(event)} on.keydown.enter={keys.press_enter(event)}>
     <div class="spread">
       <div class="plate"><Picture/></div>
       <div class="leaf">

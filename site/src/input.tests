@@ -17,6 +17,59 @@ test "the story can be read with 1, 2 and Enter" {
   expect tab.has_text(css("#outcome"), "It works beautifully.")
 }
 
+test "Enter goes on after a reload" {
+  tab = open_after("ww")
+  tab.press("1")
+  tab.reload()
+  expect heading(tab) == "The crow"
+  tab.press("enter")
+  expect heading(tab) == "Three days of rain"
+}
+
+test "Enter goes on after a click on the text or the picture" {
+  tab = open_after("ww")
+  tab.press("1")
+  tab.click(css(each(".telling", "h1", ".slip", "#outcome > p", ".plate", ".progress")))
+  expect heading(tab) == "The crow"
+  tab.press("enter")
+  expect heading(tab) == "Three days of rain"
+}
+
+test "Enter on a button presses that button, and does nothing else" {
+  tab = open_after("ww")
+  tab.press_in(css("#choose-wait"), "enter")
+  expect tab.has_text(css("#outcome"), "She comes back without her tail")
+  tab.press_in("Words you took", "enter")
+  tab.press_in("Close", "enter")
+  tab.press_in("Start over", "enter")
+  tab.press_in("Keep it", "enter")
+  expect heading(tab) == "The crow" and tab.count(css("dialog")) == 0
+  tab.press_in("Go on", "enter")
+  expect heading(tab) == "Three days of rain" and tab.count(css(".choice")) == 2
+}
+
+test "Enter presses the buttons on the cover and the guess too" {
+  cover = open_tab("/")
+  cover.press_in("Hatch", "enter")
+  expect heading(cover) == "The other egg"
+  last = open_after(turncoat)
+  last.press_in("Mostly Reed", "enter")
+  expect heading(last) == "You fly with the cuckoos"
+}
+
+test "a key that's held down neither skips an outcome nor decides the next day" {
+  tab = open_after("ww")
+  tab.focus(css("#choose-dare"))
+  tab.key_down("enter")
+  tab.key_repeat("enter")
+  tab.key_up("enter")
+  expect heading(tab) == "The crow"
+  tab.key_down("1")
+  tab.click("Go on")
+  tab.key_repeat("1")
+  expect heading(tab) == "Three days of rain" and tab.count(css(".choice")) == 2
+}
+
 test "a number pressed in a dialog decides nothing" {
   tab = open_after("w")
   tab.click("Words you took")

@@ -1,4 +1,4 @@
-// The number keys follow a suggestion, in the order that the two are shown.
+// The number keys follow a suggestion, in the order that the two are shown, and Enter goes on.
 import widgets/shortcuts { Command, Keys }
 import ./reading
 import ./rules/scene { Stance }
@@ -15,4 +15,10 @@ pub fn press(event: KeyEvent) {
   commands =
     Stance.all.map(stance => Command { id: stance, label: stance.name, keys: key_for(stance) })
   if @listener.press(event, commands) is some(stance) { reading.follow(:choose(stance)) }
+}
+
+// Enter also presses a suggestion's button, and holding it there mustn't skip the outcome.
+pub fn press_enter(event: KeyEvent) {
+  if event.repeat { return }
+  if reading.mark is some(mark) and mark.stage() is :outcome(_, _) { reading.follow(:go_on) }
 }

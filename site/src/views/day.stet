@@ -34,12 +34,7 @@ pub view Outcome(life: Life, day: Int, turn: Turn) {
     <Telling life={life} today={scenes[day]}/>
     <p class="prompt">"You listened to this."</p>
     <Slip said={turn.accepted()} is_signed={day < signed_days}/>
-    <div
-      class="outcome"
-      id="outcome"
-      tabindex="-1"
-      on.keydown.enter={if event.target_is_self and not event.repeat { reading.follow(:go_on) }}
-    >
+    <div class="outcome" id="outcome" tabindex="-1">
       <p>{turn.accepted().deed.outcome}</p>
       <button class="primary onward" on.click={reading.follow(:go_on)}>
         "Go on"
