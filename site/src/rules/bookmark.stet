@@ -1,8 +1,9 @@
 // Where a reader has got to. It's all that gets saved, and the life is worked out again from it.
 import json { Json }
-import ./life { Life, replay }
+import ../story/story { scenes }
+import ./life { Life, lived_through, replay }
 import ./scene { Stance }
-import ./suggestion { Offer, Turn }
+import ./suggestion { Offer, Turn, times_followed }
 import ./voices { Voice }
 
 pub data Bookmark is Json {
@@ -23,9 +24,23 @@ pub type Stage =
 
 pub type Step = choose(Stance) | go_on | guess(Voice)
 
-pub fn Bookmark.life(self) -> Life { replay(@seed, @picks) }
+pub fn Bookmark.life(self) -> Life {
+  claim result == lived_through(@seed, @picks)
 
+  replay(@seed, @picks)
+}
+
+// What the page shows. Its offer, its turn and its family are all the life's own.
 pub fn Bookmark.stage(self) -> Stage {
+  claim never panics
+  claim (result is :outcome(_, _)) == (@is_lingering and not @picks.is_empty())
+  claim match result {
+    :choosing(day, offer) => day == @picks.size and @life().offer() == offer
+    :outcome(day, turn) => day == @life().turns.size - 1 and @life().turns.last() == turn
+    :guessing => @life().is_over() and @guess is none
+    :ending(family, guess) => @life().family() == family and @guess == guess
+  }
+
   life = @life()
   if @is_lingering and life.turns.last() is some(turn) {
     return :outcome(life.turns.size - 1, turn)
@@ -40,6 +55,13 @@ pub fn Bookmark.stage(self) -> Stage {
 pub fn Bookmark.follow(edit self, step: Step) {
   claim @seed == old @seed
   claim @picks == old @picks or (step is :choose(pick) and @picks == old @picks + [pick])
+  claim match ((old self).stage(), step) {
+    (:choosing(_, _), :choose(pick)) =>
+      @picks == old @picks + [pick] and @is_lingering and @guess == old @guess
+    (:outcome(_, _), :go_on) => self == Bookmark { ..old self, is_lingering: false }
+    (:guessing, :guess(voice)) => self == Bookmark { ..old self, guess: voice }
+    else => self == old self
+  }
 
   match (@stage(), step) {
     (:choosing(_, _), :choose(pick)) => {
@@ -52,6 +74,37 @@ pub fn Bookmark.follow(edit self, step: Step) {
   }
 }
 
+spec fn after(mark: Bookmark, step: Step) -> Bookmark {
+  var next = mark
+  next.follow(step)
+  next
+}
+
+// The life is worked out afresh after each choice. That never swaps the offer that the reader was
+// looking at, or rewords an earlier day.
+pub proof fn a_choice_takes_what_was_shown(mark: Bookmark, pick: Stance) {
+  claim if mark.stage() is :choosing(day, offer) {
+    next = after(mark, :choose(pick))
+    turn = Turn { offer, pick }
+    next.life().turns == mark.life().turns + [turn] and next.stage() == :outcome(day, turn)
+  }
+}
+
+// Whichever voice the reader guesses, the ending gives them the one that they followed more.
+pub proof fn a_guess_decides_nothing(mark: Bookmark, guess: Voice) {
+  claim after(mark, :guess(guess)).life() == mark.life()
+  claim if mark.stage() is :guessing {
+    turns = mark.life().turns
+    after(mark, :guess(guess)).stage() is :ending(family, _)
+      and times_followed(turns, family) > times_followed(turns, family.rival())
+  }
+}
+
+// The family is never told early, even by a bookmark that was edited to hold a guess.
+pub proof fn the_ending_comes_last(mark: Bookmark) {
+  claim if mark.stage() is :guessing | :ending(_, _) { mark.picks.size >= scenes.size }
+}
+
 test "a day can't be decided twice, or skipped" {
   var mark = Bookmark { seed: 1 }
   mark.follow(:go_on)
@@ -61,4 +114,15 @@ test "a day can't be decided twice, or skipped" {
   expect mark.picks == [:wait] and mark.stage() is :outcome(0, _)
   mark.follow(:go_on)
   expect mark.stage() is :choosing(1, _)
+}
+
+test "a guess is taken once, and only after the last outcome" {
+  var mark = Bookmark { seed: 1, picks: List.filled(13, Stance.dare), is_lingering: true }
+  mark.follow(:guess(:blood))
+  mark.follow(:go_on)
+  mark.follow(:choose(:wait))
+  expect mark.picks.size == 13 and mark.stage() is :guessing
+  mark.follow(:guess(:reed))
+  mark.follow(:guess(:blood))
+  expect mark.stage() == :ending(:blood, :reed)
 }

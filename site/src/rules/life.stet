@@ -102,15 +102,25 @@ pub fn Life.family(self) -> Voice? {
   if times_followed(@turns, :blood) > times_followed(@turns, :reed) { :blood } else { :reed }
 }
 
+// A life is the one before its last pick, and then that pick. So a later pick can't reach back.
+pub spec fn lived_through(seed: u32, picks: [Stance]) -> Life {
+  last = picks.last() else return Life(seed)
+  var life = lived_through(seed, picks[..picks.size - 1])
+  life.choose(last)
+  life
+}
+
 // The life that these picks lead to. Any beyond the last day are ignored.
 pub fn replay(seed: u32, picks: [Stance]) -> Life {
   claim result.seed == seed and result.turns.size == min(picks.size, scenes.size)
   claim every day, turn in result.turns { turn.pick == picks[day] }
+  claim result == lived_through(seed, picks)
 
   var life = Life(seed)
   for done, pick in picks {
     invariant life.seed == seed and life.turns.size == min(done, scenes.size)
     invariant every day, turn in life.turns { turn.pick == picks[day] }
+    invariant life == lived_through(seed, picks[..done])
 
     life.choose(pick)
   }
