@@ -53,8 +53,12 @@ pub spec fn can_be_replaced(own: Phrase, past: [Turn]) -> Bool {
 pub fn disguise(plain: Suggestion, past: [Turn], edit dice: Rng) -> Suggestion {
   proved require not plain.is_disguised()
   claim borrows_fairly(result, past)
-  claim result.author == plain.author and result.deed == plain.deed
+  claim result.author == plain.author
+    and result.deed == plain.deed
+    and result.motive == plain.motive
   claim result.reason.kind == plain.reason.kind
+  claim result.reason == plain.reason or result.reason.owner != plain.author
+  claim result.pet_name.kind == plain.pet_name.kind and result.refrain.kind == plain.refrain.kind
   claim if loser(past) != plain.author or past.size <= patience { result == plain }
 
   // A loser that has been turned down four times does borrow a reason, if there's one to be had.

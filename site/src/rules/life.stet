@@ -3,8 +3,8 @@
 import random
 import ../story/story { scenes }
 import ./disguise { borrows_fairly, can_be_replaced, disguise, loser }
-import ./scene { Episode, Quarrel, Scene, Stance }
-import ./suggestion { Offer, Turn, speak_plainly, times_followed }
+import ./scene { Episode, Plea, Quarrel, Scene, Stance }
+import ./suggestion { Offer, Suggestion, Turn, speak_plainly, times_followed }
 import ./voices { Voice }
 
 // The voices sign their suggestions for this many days.
@@ -18,6 +18,7 @@ pub type Life { pub readonly seed: u32, pub readonly turns: List<Turn> }
 pub spec fn is_honest(offer: Offer, seed: u32, past: [Turn]) -> Bool {
   past.size < scenes.size and every stance: Stance {
     said = offer.suggestion(stance)
+    plea = quarrel_on(past.size, seed).plea(stance)
 
     // A voice borrows only phrases from suggestions that the reader has accepted.
     borrows_fairly(said, past)
@@ -26,7 +27,17 @@ pub spec fn is_honest(offer: Offer, seed: u32, past: [Turn]) -> Bool {
       and said.reason.kind == stance.reason_kind
       // The author was fixed at hatching: it depends on the seed and the day, and on no choice.
       and said.author == quarrel_on(past.size, seed).author(stance)
+      // The motive is the author's own, and so is a reason that isn't borrowed.
+      and said.motive == plea.motive
+      and (said.reason == plea.reason or said.reason.owner != said.author)
+      // Borrowed or not, each phrase is of the kind that its place calls for.
+      and said.pet_name.kind == :pet_name
+      and said.refrain.kind == :refrain
   }
+}
+
+spec fn pleads(said: Suggestion, plea: Plea) -> Bool {
+  said.author == plea.reason.owner and said.motive == plea.motive
 }
 
 // Which voice takes which side on a day, counting the days from 0.
@@ -50,6 +61,19 @@ pub fn Life.is_over(self) -> Bool { @turns.size == scenes.size }
 pub fn Life.offer(self) -> Offer? {
   claim (result is none) == @is_over()
   claim if result is some(offer) { is_honest(offer, @seed, @turns) }
+
+  // No voice is blamed for the other's deed or motive. This reads the story's own fields, so it
+  // would catch a slip in a helper that is_honest shares with the code.
+  claim if result is some(offer) {
+    today = scenes[@turns.size]
+    offer.dare.deed == today.dare
+      and offer.dare.reason.kind == :reason_to_dare
+      and offer.wait.deed == today.wait
+      and offer.wait.reason.kind == :reason_to_wait
+      and any sides in today.quarrels {
+        pleads(offer.dare, sides.dare) and pleads(offer.wait, sides.wait)
+      }
+  }
 
   // The reader is never deceived while the voices give their names, or by the voice that's ahead.
   claim if result is some(offer) {

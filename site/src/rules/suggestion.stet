@@ -48,6 +48,9 @@ pub fn times_followed(turns: [Turn], voice: Voice) -> Int {
 pub fn speak_plainly(today: Scene, quarrel: Quarrel, stance: Stance, beat: Size) -> Suggestion {
   claim result.author == quarrel.author(stance) and result.deed == today.deed(stance)
   claim result.reason.kind == stance.reason_kind
+  claim result.reason == quarrel.plea(stance).reason
+    and result.motive == quarrel.plea(stance).motive
+  claim result.pet_name.kind == :pet_name and result.refrain.kind == :refrain
   claim not result.is_disguised()
 
   author = quarrel.author(stance)
