@@ -1,7 +1,7 @@
 // How the voice that's losing learns to sound like the other.
 import random { Rng }
 import ./suggestion { Suggestion, Turn, times_followed }
-import ./voices { Phrase, Voice }
+import ./voices { Kind, Phrase, Voice }
 
 // A voice puts up with being turned down this many times before it tries anything.
 const patience = 2
@@ -12,6 +12,12 @@ pub fn loser(past: [Turn]) -> Voice? {
   claim (result is none) == past.is_empty()
   claim if result is some(voice) {
     times_followed(past, voice) <= times_followed(past, voice.rival())
+  }
+
+  // In a tie, it was the loser before the latest choice too.
+  claim if result is some(voice) and times_followed(past, :blood) == times_followed(past, :reed) {
+    earlier = past[..past.size - 1]
+    times_followed(earlier, voice) < times_followed(earlier, voice.rival())
   }
 
   latest = try past.last()
@@ -43,16 +49,27 @@ pub spec fn borrows_fairly(said: Suggestion, past: [Turn]) -> Bool {
   }
 }
 
-pub spec fn can_be_replaced(own: Phrase, past: [Turn]) -> Bool {
+spec fn can_borrow(voice: Voice, kind: Kind, past: [Turn]) -> Bool {
   any other: Phrase {
-    other.kind == own.kind and other.owner != own.owner and was_accepted(other, past)
+    other.kind == kind and other.owner != voice and was_accepted(other, past)
   }
+}
+
+// Only the loser borrows: a pet name once it has been turned down three times, a reason at four and
+// a refrain at five. From then on it always does, if there's one to be had.
+pub spec fn borrows_on_time(said: Suggestion, past: [Turn]) -> Bool {
+  voice = said.author
+  snubs = if loser(past) == voice { times_followed(past, voice.rival()) } else { 0 }
+  (said.pet_name.owner != voice) == (snubs >= 3 and can_borrow(voice, said.pet_name.kind, past))
+    and (said.reason.owner != voice) == (snubs >= 4 and can_borrow(voice, said.reason.kind, past))
+    and (said.refrain.owner != voice) == (snubs >= 5 and can_borrow(voice, said.refrain.kind, past))
 }
 
 // The loser takes its rival's pet names first, then its reasons, and last its refrains.
 pub fn disguise(plain: Suggestion, past: [Turn], edit dice: Rng) -> Suggestion {
   proved require not plain.is_disguised()
   claim borrows_fairly(result, past)
+  claim borrows_on_time(result, past)
   claim result.author == plain.author
     and result.deed == plain.deed
     and result.motive == plain.motive
@@ -60,11 +77,6 @@ pub fn disguise(plain: Suggestion, past: [Turn], edit dice: Rng) -> Suggestion {
   claim result.reason == plain.reason or result.reason.owner != plain.author
   claim result.pet_name.kind == plain.pet_name.kind and result.refrain.kind == plain.refrain.kind
   claim if loser(past) != plain.author or past.size <= patience { result == plain }
-
-  // A loser that has been turned down four times does borrow a reason, if there's one to be had.
-  claim if loser(past) == plain.author and times_followed(past, plain.author.rival()) >= 4 {
-    (result.reason.owner != plain.author) == can_be_replaced(plain.reason, past)
-  }
 
   depth = cunning(plain.author, past)
   var said = plain
@@ -79,7 +91,7 @@ pub fn disguise(plain: Suggestion, past: [Turn], edit dice: Rng) -> Suggestion {
 fn borrow(own: Phrase, past: [Turn], edit dice: Rng) -> Phrase {
   claim result == own or was_accepted(result, past)
   claim result.kind == own.kind
-  claim (result.owner != own.owner) == can_be_replaced(own, past)
+  claim (result.owner != own.owner) == can_borrow(own.owner, own.kind, past)
 
   loot =
     accepted_phrases(past).filter(phrase => phrase.kind == own.kind and phrase.owner != own.owner)

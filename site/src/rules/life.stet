@@ -2,7 +2,7 @@
 // a life that breaks them.
 import random
 import ../story/story { scenes }
-import ./disguise { borrows_fairly, can_be_replaced, disguise, loser }
+import ./disguise { borrows_fairly, borrows_on_time, disguise, loser }
 import ./scene { Episode, Plea, Quarrel, Scene, Stance }
 import ./suggestion { Offer, Suggestion, Turn, speak_plainly, times_followed }
 import ./voices { Voice }
@@ -83,13 +83,9 @@ pub fn Life.offer(self) -> Offer? {
     }
   }
 
-  // A much ignored loser gives its own reason only if it has none of its rival's to give.
+  // An ignored loser does borrow, so voices that never did wouldn't pass.
   claim if result is some(offer) {
-    every said in [offer.dare, offer.wait] {
-      if loser(@turns) == said.author and times_followed(@turns, said.author.rival()) >= 4 {
-        said.reason.owner != said.author or not can_be_replaced(said.reason, @turns)
-      }
-    }
+    borrows_on_time(offer.dare, @turns) and borrows_on_time(offer.wait, @turns)
   }
 
   if @is_over() { return none }

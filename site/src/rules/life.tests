@@ -38,7 +38,7 @@ test "a voice only ever says its own words, or ones that the reader took" (
 test "every reader meets a disguise, but never in the first three days" (seed: u32, choices: u16) {
   turns = lived(seed, choices).turns
   first = turns.find_where(turn => turn.offer.dare.is_disguised() or turn.offer.wait.is_disguised())
-  expect first is some(3..=9)
+  expect first is some(3..=5)
 }
 
 test "a loyal reader flies with that voice, which never borrows" (seed: u32, voice: Voice) {

@@ -20,6 +20,8 @@ pub fn Suggestion.says(self, phrase: Phrase) -> Bool {
 }
 
 pub fn Suggestion.is_disguised(self) -> Bool {
+  claim result == any phrase: Phrase { @says(phrase) and phrase.owner != @author }
+
   @pet_name.owner != @author or @reason.owner != @author or @refrain.owner != @author
 }
 
@@ -40,6 +42,10 @@ pub fn Turn.accepted(self) -> Suggestion {
 }
 
 pub fn times_followed(turns: [Turn], voice: Voice) -> Int {
+  // Many claims count by this, so it has one of its own: the reader dared just when the voice urged
+  // it.
+  claim result == turns.count(turn => (turn.pick == :dare) == (turn.offer.dare.author == voice))
+
   turns.count(turn => turn.accepted().author == voice)
 }
 
