@@ -24,6 +24,38 @@ test "the words taken are counted, with none from a suggestion that was turned d
   ]
 }
 
+test "words count when they're accepted from a voice in disguise" {
+  tab = open_after(turncoat)
+  tab.click("Words you took")
+
+  // Eighteen of these were Blood speaking in Reed's words.
+  expect tab.texts(css("dialog li")) == [
+    "Dear heart 4 times",
+    "We are right here. 4 times",
+    "My great chick 4 times",
+    "The reed that bends is standing in the morning. 4 times",
+    "Little one 4 times",
+    "There, now. 4 times",
+    "That’s our good bird. 3 times",
+    "Brave is only love with its feathers up. 3 times",
+    "Nothing was ever lost by staying close. 3 times",
+    "There is enough, if nobody snatches. 1 time",
+    "Home will keep. 1 time",
+    "Every beakful we brought you was for this. 1 time",
+    "Stranger 1 time",
+    "No one is coming to do it for you. 1 time",
+    "Never say sorry. 1 time",
+  ]
+}
+
+test "words that tie are in the order that they were heard, and aren't grouped by owner" {
+  // This reader follows Blood, then Reed, and then Blood again.
+  tab = open_after("dww")
+  tab.click("Words you took")
+  expect tab.texts(css("dialog li:nth-child(3n + 1) q"))
+    == ["Stranger", "My great chick", "Changeling"]
+}
+
 test "the row of eggs counts the choices made" {
   tab = open_after("wwd")
   expect tab.count(css(".progress span")) == 13 and tab.count(css(".progress .done")) == 3

@@ -34,6 +34,10 @@ pub fn cunning(voice: Voice, past: [Turn]) -> Int {
 // The phrases that have persuaded the reader, each as often as it did.
 pub fn accepted_phrases(past: [Turn]) -> List<Phrase> {
   claim every phrase: Phrase { result.has(phrase) == was_accepted(phrase, past) }
+  claim every phrase: Phrase {
+    result.count(it => it == phrase)
+      == past.sum(turn => turn.accepted().phrases().count(it => it == phrase))
+  }
 
   past.flat_map(turn => turn.accepted().phrases())
 }

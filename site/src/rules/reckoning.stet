@@ -1,5 +1,7 @@
 // What the page counts up and traces back in a life.
 import ./disguise { accepted_phrases, was_accepted }
+import ./life { Life }
+import ./scene { Stance }
 import ./suggestion { Suggestion, Turn, times_followed }
 import ./voices { Phrase }
 
@@ -12,6 +14,13 @@ pub data Tally {
 }
 
 pub fn tally(turns: [Turn]) -> Tally {
+  claim result.blood == turns.count(turn => turn.accepted().author == :blood)
+  claim result.reed == turns.count(turn => turn.accepted().author == :reed)
+  claim result.disguises == turns.count(
+    turn => turn.accepted().is_disguised()
+      or turn.offer.suggestion(turn.pick.opposite()).is_disguised()
+  )
+  claim result.fooled == turns.count(turn => turn.accepted().is_disguised())
   claim result.blood + result.reed == turns.size
   claim result.fooled <= result.disguises
 
@@ -35,6 +44,7 @@ expect not Tally { blood: 9, reed: 4, disguises: 0, fooled: 0 }.is_close()
 pub fn source_of(phrase: Phrase, past: [Turn]) -> Int? {
   claim (result is none) == not was_accepted(phrase, past)
   claim if result is some(day) { 0 <= day < past.size and past[day].accepted().says(phrase) }
+  claim if result is some(day) { not was_accepted(phrase, past[..day]) }
 
   past.find_where(turn => turn.accepted().says(phrase))
 }
@@ -43,6 +53,14 @@ pub fn source_of(phrase: Phrase, past: [Turn]) -> Int? {
 pub data Loan { key phrase: Phrase, source: Int }
 
 pub fn loans(said: Suggestion, past: [Turn]) -> List<Loan> {
+  claim every phrase: Phrase {
+    (any loan in result { loan.phrase == phrase })
+      == (said.says(phrase) and phrase.owner != said.author)
+  }
+
+  claim result.size == said.phrases().count(phrase => phrase.owner != said.author)
+  claim every loan in result { source_of(loan.phrase, past) == loan.source }
+
   borrowed = said.phrases().filter(phrase => phrase.owner != said.author)
   borrowed.map(phrase => Loan {
     phrase,
@@ -50,12 +68,55 @@ pub fn loans(said: Suggestion, past: [Turn]) -> List<Loan> {
   })
 }
 
+// The reprint says that a phrase was borrowed from the other voice, and names a day. There always
+// is one, and on that day the reader really did follow the other voice.
+pub proof fn a_loan_leads_to_its_lender(life: Life, day: Int, stance: Stance, phrase: Phrase) {
+  require 0 <= day < life.turns.size
+  claim {
+    said = life.turns[day].offer.suggestion(stance)
+    if said.says(phrase) and phrase.owner != said.author {
+      source_of(phrase, life.turns[..day]) is some(source)
+        and life.turns[source].accepted().author == said.author.rival()
+    }
+  }
+}
+
 pub data Persuader { key phrase: Phrase, times: Int }
 
 // Every phrase that the reader has accepted, with the most successful first. Ties are in the order
 // that they were heard, since the order of Phrase.all would give their owners away.
 pub fn persuaders(turns: [Turn]) -> List<Persuader> {
+  claim every phrase: Phrase {
+    (any word in result { word.phrase == phrase }) == was_accepted(phrase, turns)
+  }
+
+  claim every word in result {
+    word.times == turns.sum(turn => turn.accepted().phrases().count(it => it == word.phrase))
+  }
+
+  claim every later in 0..result.size {
+    every earlier in 0..later {
+      result[earlier].phrase != result[later].phrase
+        and result[earlier].times >= result[later].times
+    }
+  }
+
+  heard = accepted_phrases(turns)
   var counts = Map<Phrase, Int>()
-  for phrase in accepted_phrases(turns) { counts.get_or_insert(phrase, 0) += 1 }
+  for done, phrase in heard {
+    invariant every other: Phrase { counts.has(other) == heard[..done].has(other) }
+    invariant every other, times in counts { times == heard[..done].count(it => it == other) }
+
+    counts.get_or_insert(phrase, 0) += 1
+  }
+
   counts.map((phrase, times) => Persuader { phrase, times }).sorted_by(it => -it.times)
+}
+
+// "Words you took" promises that anything which it doesn't list can only come from its owner.
+pub proof fn unlisted_words_come_from_their_owner(life: Life, stance: Stance, phrase: Phrase) {
+  claim if life.offer() is some(offer) and offer.suggestion(stance).says(phrase) {
+    is_listed = any word in persuaders(life.turns) { word.phrase == phrase }
+    is_listed or offer.suggestion(stance).author == phrase.owner
+  }
 }
