@@ -10,6 +10,12 @@ import ./views/ending { Guessing, Verdict }
 import ./views/reprint { Reprint }
 import ./views/toolbar { Toolbar }
 
+// No handler forgets a life without asking.
+claim before reading.forget() { dialog.confirm returned true }
+
+// Nor does any go around reading.stet to write the bookmark.
+claim never uses Storage.set except [reading.hatch, reading.follow, reading.forget]
+
 view Page() {
   // This hears keys wherever the focus is, except that a button keeps its own Enter.
   <main on.keydown={keys.press(event)} on.keydown.enter={keys.press_enter(event)}>

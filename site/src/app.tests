@@ -1,5 +1,5 @@
 import test_tabs { css, open_tab }
-import ./helpers { heading, open_after, play }
+import ./helpers { heading, open_after, play, saved }
 import ./rules/scene { Stance }
 import ./story/story { scenes }
 
@@ -73,6 +73,22 @@ test "two tabs live the same life" {
   expect heading(second) == "The crow"
   second.click(css("#choose-dare"))
   expect first.has_text(css("#outcome"), "He remembers an appointment.")
+}
+
+test "a tab that has fallen behind can't decide a day that it hasn't shown" {
+  tab = open_after("d")
+  tab.store(:local, "bookmark", saved("dw"), is_heard: false)
+  expect heading(tab) == "A mouth like a poppy"
+  tab.click(css("#choose-dare"))
+  expect tab.stored(:local, "bookmark") == saved("dw")
+  expect heading(tab) == "The crow" and tab.count(css(".choice")) == 2
+}
+
+test "a tab that's still at the cover can't hatch over another's life" {
+  tab = open_tab("/")
+  tab.store(:local, "bookmark", saved("dw"), is_heard: false)
+  tab.click("Hatch")
+  expect tab.stored(:local, "bookmark") == saved("dw") and heading(tab) == "The crow"
 }
 
 test "a damaged bookmark opens at the cover, and the story can be read" {

@@ -9,9 +9,14 @@ pub fn stances(letters: Str) -> List<Stance> {
   letters.bytes.map(letter => if letter == 'd' { Stance.dare } else { :wait })
 }
 
+// The bookmark that the browser would hold after those days.
+pub fn saved(letters: Str, seed: u32 = 1) -> Text {
+  json.encode(Bookmark { seed, picks: stances(letters) })
+}
+
 pub fn open_after(letters: Str, seed: u32 = 1) -> BrowserTab {
   tab = open_tab("/")
-  tab.store(:local, "bookmark", json.encode(Bookmark { seed, picks: stances(letters) }))
+  tab.store(:local, "bookmark", saved(letters, seed: seed))
   tab.reload()
   tab
 }
