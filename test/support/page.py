@@ -1,0 +1,113 @@
+"""Opens the built site in Chromium, for what a page test can't read: colors and whole markup."""
+import contextlib
+import functools
+import http.server
+import json
+import os
+import shutil
+import signal
+import subprocess
+import sys
+import tempfile
+import threading
+
+TIME_LIMIT_SECONDS = 300
+
+
+class Page:
+    """A tab, driven by the DevTools protocol over a pair of pipes."""
+
+    def __init__(self, browser, address):
+        self.browser = browser
+        self.address = address
+        self.unread = b""
+        self.calls = 0
+        self.session = {}
+        target = self.call("Target.createTarget", url="about:blank")
+        self.session = self.call("Target.attachToTarget", flatten=True, **target)
+        self.call("Page.navigate", url=address)
+
+    def call(self, method, **params):
+        self.calls += 1
+        request = {"id": self.calls, "method": method, "params": params, **self.session}
+        self.browser.stdin.write(json.dumps(request).encode() + b"\0")
+        self.browser.stdin.flush()
+        while True:
+            reply = self.receive()
+            if reply.get("id") == self.calls:
+                assert "error" not in reply, reply
+                return reply["result"]
+
+    def receive(self):
+        while b"\0" not in self.unread:
+            self.unread += self.browser.stdout.read1() or sys.exit("Chromium has stopped.")
+        message, self.unread = self.unread.split(b"\0", 1)
+        return json.loads(message)
+
+    def run(self, function, *arguments):
+        """Calls a JavaScript function in the page, and waits for its result."""
+        code = f"({function})(...{json.dumps(arguments)})"
+        reply = self.call("Runtime.evaluate", expression=code, awaitPromise=True, returnByValue=True)
+        assert "exceptionDetails" not in reply, reply
+        return reply["result"].get("value")
+
+    def wait_for(self, selector):
+        self.run(
+            """async selector => {
+              const deadline = Date.now() + 30000
+              while (!document.querySelector(selector)) {
+                if (Date.now() > deadline) throw Error(`Nothing matches ${selector}`)
+                await new Promise(resume => setTimeout(resume, 5))
+              }
+            }""",
+            selector,
+        )
+
+    def click(self, selector, until):
+        self.run("selector => document.querySelector(selector).click()", selector)
+        self.wait_for(until)
+
+    def texts(self, selector):
+        return self.run("it => [...document.querySelectorAll(it)].map(e => e.textContent)", selector)
+
+    def open_after(self, letters, seed=1):
+        """Each letter is a day on which the reader dared or waited."""
+        picks = ["dare" if letter == "d" else "wait" for letter in letters]
+        self.open_at({"seed": seed, "picks": picks})
+
+    def open_at(self, bookmark):
+        self.run("text => localStorage.setItem('bookmark', text)", json.dumps(bookmark))
+        self.call("Page.navigate", url=self.address)
+        self.wait_for(".toolbar" if bookmark else ".cover")
+
+
+class QuietFiles(http.server.SimpleHTTPRequestHandler):
+    def log_message(self, *_):
+        pass
+
+
+def find_chromium():
+    names = ["chrome-headless-shell", "chromium", "chromium-browser", "google-chrome"]
+    found = [os.environ.get("CHROME"), os.environ.get("CHROME_PATH"), *map(shutil.which, names)]
+    return next(filter(None, found), None) or sys.exit("This needs Chromium. Set CHROME_PATH.")
+
+
+@contextlib.contextmanager
+def open_page():
+    signal.signal(signal.SIGALRM, lambda *_: sys.exit("The script ran out of time."))
+    signal.alarm(TIME_LIMIT_SECONDS)
+    files = functools.partial(QuietFiles, directory=os.environ["SITE"])
+    server = http.server.ThreadingHTTPServer(("127.0.0.1", 0), files)
+    threading.Thread(target=server.serve_forever, daemon=True).start()
+
+    with tempfile.TemporaryDirectory(ignore_cleanup_errors=True) as profile:
+        # Chromium wants its pipes as files 3 and 4. It opens no page but this project's own.
+        command = ["sh", "-c", 'exec "$@" 3<&0 4>&1 >/dev/null 2>&1', "sh", find_chromium()]
+        flags = ["--headless", "--no-sandbox", "--disable-background-networking"]
+        flags += ["--remote-debugging-pipe", f"--user-data-dir={profile}"]
+        browser = subprocess.Popen(command + flags, stdin=subprocess.PIPE, stdout=subprocess.PIPE)
+        try:
+            yield Page(browser, f"http://127.0.0.1:{server.server_port}/")
+        finally:
+            browser.terminate()
+            browser.wait()
