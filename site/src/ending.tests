@@ -32,6 +32,31 @@ test "a reader who followed Blood only over the egg flies with the warblers, wit
   expect tab.texts(css(".tally dd")) == ["1", "12", "0 of 9"]
 }
 
+test "a reader who only ever followed Blood flies with the cuckoos, and doesn't look back" {
+  tab = open_after("ddwddwwdwwdwd")
+  tab.click("Mostly Blood")
+  expect heading(tab) == "You fly with the cuckoos"
+  expect tab.is_visible("You thought that it was mostly Blood, and you were right.")
+  expect tab.has_text(css(".arrival"), "You have never felt so much at home.")
+  expect tab.has_text(css(".sister"), "You never think about the other egg.")
+  expect tab.texts(css(".tally dd")) == ["13", "0", "0 of 10"]
+  expect tab.count(css(".stage .elder")) == 4 and tab.count(css(".stage .warbler")) == 0
+}
+
+test "the last choice can settle it for the warblers, though the reader guesses Blood" {
+  tab = open_after("wwdwwwwdwwddw")
+  tab.click("Mostly Blood")
+  expect heading(tab) == "You fly with the warblers"
+  expect tab.is_visible("You thought that it was mostly Blood. It was Reed.")
+  expect tab.has_text(css(".arrival"), "You turn around.")
+  expect tab.has_text(css(".sister"), "Pip rides the last ten miles")
+  expect tab.texts(css(".tally dd")) == ["6", "7", "6 of 8"]
+  expect tab.attribute(css(".stage"), "aria-label") == "A cuckoo crosses the sea among warblers."
+
+  // The ninth warbler is Pip.
+  expect tab.count(css(".stage .elder")) == 0 and tab.count(css(".stage .warbler")) == 9
+}
+
 test "the reprint has every suggestion word for word, tinted by its author" {
   set_time_limit(180s)
   tab = open_after("")
