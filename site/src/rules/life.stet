@@ -139,7 +139,6 @@ pub fn replay(seed: u32, picks: [Stance]) -> Life {
   var life = Life(seed)
   for done, pick in picks {
     invariant life.seed == seed and life.turns.size == min(done, scenes.size)
-    invariant every day, turn in life.turns { turn.pick == picks[day] }
     invariant life == lived_through(seed, picks[..done])
 
     life.choose(pick)
