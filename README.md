@@ -6,13 +6,15 @@ After three choices they stop giving their names, and the one that you ignore be
 other's words. The ending tells you which family you fly with, and reprints your life with every
 suggestion tinted by its true author and every borrowed phrase traced to the day that you took it.
 
-Click a suggestion to follow it, or press 1 or 2, and then Enter to go on. "Words you took" lists
-all that a voice could have learned so far. The browser keeps your place.
+Click a suggestion to follow it, or press 1 or 2, and then Enter to go on. If a button has the focus,
+Enter presses that instead. "Words you took" lists all that a voice could have learned so far. The
+browser keeps your place.
 
-    stet run --watch    # serves it at http://127.0.0.1:8080
+    stet run --watch       # serves it at http://127.0.0.1:8080
     stet test
+    stet test --scripts    # also runs test/ on the built site, which needs Python 3.10 and Chromium
     stet prove
-    stet release        # writes the site to site/dist
+    stet release           # writes the site to site/dist
 
 It's written in Stet, whose pages are experimental. It has been tried only in Chromium.
 
@@ -30,29 +32,73 @@ Where the brief was silent, these were decided here.
 
 ## The rules that it keeps
 
-These are **proved** for every life, whatever you choose. The first three are the brief's, and are
-claims on the type `Life`, in site/src/rules/life.stet.
+### Proved
+
+These hold for every life, whatever you choose. The first three are the brief's.
+
+**What the voices say** (site/src/rules/life.stet and disguise.stet)
 
 - A voice says only its own phrases, or ones from a suggestion that you accepted on an earlier day.
-- Disguise never changes the deed. The suggestion that's recorded is the one that was offered, and a
-  reason for waiting is never given for daring, or the other way round.
+- Disguise never changes the deed, and a reason for waiting is never given for daring, or the other
+  way round.
 - Each suggestion has one author, the day's two have different ones, and no choice of yours affects
   who they are.
+- A suggestion's motive is the one that the story gives its true author for that deed. Its pet name
+  is a pet name, and its refrain is a refrain.
 - No voice is disguised in the first three choices, or while it's ahead.
-- A loser that has been turned down four times does borrow a reason, if you've accepted one that fits.
-- A finished life has a family, and you followed its voice strictly more often than the other.
+- The loser, in a tie too, is the voice described above. It borrows each of the three phrases just
+  when that says it does.
 
-These are **only tested**:
+**Your way through the story** (bookmark.stet)
 
-- All that the page draws. That includes that a button shows the deed that it takes, that authors
-  aren't named or tinted from the fourth choice until the ending, and that the reprint, its chart and
-  its figures match what happened.
-- When pet names and refrains are borrowed, who the loser is in a tie, and that every reader meets a
-  disguise by the tenth choice.
-- Reloading, two tabs, a damaged or full storage, double clicks, the keys and a small phone.
+- The offer that the page is given is the life's own. Choosing records that very offer and your pick,
+  and rewords no earlier day.
+- Each step is taken when it's due, and does nothing at any other time.
+- The ending comes only after the last choice. Whatever you guess, your family is that of the voice
+  that you followed strictly more often.
+- Any bookmark that can be read has a place in the story, and finding it never panics.
 
-Nothing checks that the prose is true to itself, as in whether an outcome describes its deed. The
-pictures, dark mode and the print styles were checked only by eye, on a screen.
+**What's counted and traced** (reckoning.stet)
+
+- The ending's figures count the days on which you followed Blood, followed Reed, were offered a
+  disguise and followed one.
+- Every borrowed phrase, and no other, is traced to the first day that you accepted it. On that day
+  you really did follow the voice that it was borrowed from.
+- "Words you took" has just the phrases that you accepted, in disguise or not, each once with its
+  count, and the commonest first. A phrase on offer that it doesn't list is its speaker's own.
+
+**What a handler may do** (site/src/app.stet, which relies on Stet's experimental model of a page)
+
+- `forget` is called only after a yes in a dialog. The compiler checks that nothing writes to storage
+  but `hatch`, `follow` and `forget`.
+
+### Where the proofs stop
+
+They end at the values that the rules hand to the page. They don't cover what a view draws, which
+step a button or a key asks for, or what reading.stet saves and loads. They take the story's text and
+the table of phrases as given.
+
+The reprint **checks at run time** that each borrowed phrase has a source. It's proved that one exists,
+but not that the view looks for it among the right days.
+
+### Only tested
+
+- That a button shows the deed that it takes, and that the four endings, the reprint, its chart, the
+  figures and "Words you took" show what the rules worked out.
+- That nothing but the phrases gives an author away from the fourth choice until the ending.
+  test/hidden_authors.py makes the same picks in lives whose sides differ, sixteen in all. With the
+  phrases blanked, every screen's whole markup has to be the same, picture included. That leaves out
+  the length, counts and order of "Words you took". Other tests check that its ties are in the order
+  that you heard them.
+- That Blood is painted red and Reed blue-green, on the cover, the signed days, the ending, the chart
+  and the reprint. test/colors.py reads the colors that Chromium computes, in light mode, dark mode and
+  print. It doesn't look at pixels.
+- That sides differ between lives, and that every reader meets a disguise by the sixth choice.
+- Reloading, two tabs, a tab that has fallen behind, a damaged or full storage, double clicks, the
+  keys and a small phone.
+
+Nothing checks that the prose is true to itself, as in whether an outcome describes its deed. Whether
+the pictures, dark mode and the print styles look good was checked only by eye, on a screen.
 
 ## Where things are
 
