@@ -1,5 +1,5 @@
 import test_tabs { css, open_tab }
-import ./helpers { heading, open_after, play, turncoat }
+import ./helpers { heading, open_after, play, saved, turncoat }
 
 with test_tabs
 
@@ -74,6 +74,27 @@ test "starting over asks first, and forgets the life only if the reader agrees" 
   tab.reload()
   tab.click("Hatch")
   expect heading(tab) == "The other egg" and tab.count(css(".progress .done")) == 0
+}
+
+test "a question that's left open can't forget the life that another tab has since hatched" {
+  first = open_after("d")
+  first.click("Start over")
+  second = open_tab("/")
+  second.click("Start over")
+  second.click("Forget this life")
+  second.click("Hatch")
+  play(second, "wwd")
+  first.click("Forget this life")
+  expect heading(second) == "Three days of rain" and heading(first) == "Three days of rain"
+}
+
+test "a tab that has fallen behind can't forget choices that it hasn't shown" {
+  tab = open_after("w")
+  tab.store(:local, "bookmark", saved(turncoat), is_heard: false)
+  tab.click("Start over")
+  tab.click("Forget this life")
+  expect tab.stored(:local, "bookmark") == saved(turncoat)
+  expect heading(tab) == "Whose child have you been?"
 }
 
 test "a second life has a new seed, and its own guess" {
