@@ -11,10 +11,10 @@ import ./views/reprint { Reprint }
 import ./views/toolbar { Toolbar }
 
 // No handler forgets a life without asking.
-claim before reading.forget() { dialog.confirm returned true }
+claim before reading.save(_, request) { request is not :forget or dialog.confirm returned true }
 
-// Nor does any go around reading.stet to write the bookmark.
-claim never uses Storage.set except [reading.hatch, reading.follow, reading.forget]
+// Nor does any write the bookmark without going through `grant`.
+claim never uses Storage.set except [reading.save]
 
 view Page() {
   // This hears keys wherever the focus is, except that a button keeps its own Enter.

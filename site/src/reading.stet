@@ -1,6 +1,7 @@
 // The page's one piece of state: the reader's bookmark, which the browser keeps.
 import storage
 import ./rules/bookmark { Bookmark, Step }
+import ./rules/saving { Request, grant }
 
 const unhatched: Bookmark? = none
 
@@ -9,23 +10,22 @@ live saved = storage.slot("bookmark", unhatched)
 pub live mark = @saved.value
 
 pub fn hatch() {
-  seed = u32(Random.below(4_000_000_000))
-  @saved.change(it => if it is none { it = Bookmark { seed } })
+  save(@mark, :hatch(u32(Random.below(4_000_000_000))))
   show_new_page()
 }
 
 pub fn follow(step: Step) {
   seen = @mark else return
-
-  // If another tab has moved on, this step answers a page that's no longer the reader's.
-  @saved.change(it => if edit it is some(latest) and latest == seen { latest.follow(step) })
+  save(seen, :follow(step))
   if step is :choose(_) { Window.focus("outcome") } else { show_new_page() }
 }
 
 pub fn forget() {
-  @saved.set(none)
+  save(@mark, :forget)
   show_new_page()
 }
+
+fn save(seen: Bookmark?, request: Request) { @saved.change(it => grant(edit it, seen, request)) }
 
 fn show_new_page() {
   Window.focus("heading")

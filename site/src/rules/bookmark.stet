@@ -74,7 +74,7 @@ pub fn Bookmark.follow(edit self, step: Step) {
   }
 }
 
-spec fn after(mark: Bookmark, step: Step) -> Bookmark {
+pub spec fn after(mark: Bookmark, step: Step) -> Bookmark {
   var next = mark
   next.follow(step)
   next
