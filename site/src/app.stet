@@ -1,4 +1,5 @@
 import widgets/dialog
+import widgets/toasts
 import widgets/tooltips
 import ./art/picture { CoverPicture, CrossingPicture, DayPicture }
 import ./keys
@@ -30,6 +31,7 @@ view Page() {
       <Reprint life={mark.life()}/>
     }
     <dialog.ConfirmDialog/>
+    <toasts.ToastList/>
     <tooltips.Tooltips/>
   </main>
 }

@@ -1,5 +1,6 @@
 // The page's one piece of state: the reader's bookmark, which the browser keeps.
 import storage
+import widgets/toasts
 import ./rules/bookmark { Bookmark, Step }
 import ./rules/saving { Request, grant }
 
@@ -20,8 +21,14 @@ pub fn follow(step: Step) {
   if step is :choose(_) { Window.focus("outcome") } else { show_new_page() }
 }
 
-pub fn forget() {
-  save(@mark, :forget)
+// `seen` is the bookmark as it was when the reader was asked, since another tab may have changed it
+// while they made up their mind.
+pub fn forget(seen: Bookmark?) {
+  save(seen, :forget)
+  if @mark is not none {
+    toasts.show("Another tab has moved on, so nothing was forgotten.")
+  }
+
   show_new_page()
 }
 

@@ -3,6 +3,8 @@ import ./helpers { heading, open_after, play, saved, turncoat }
 
 with test_tabs
 
+const refusal = "Another tab has moved on, so nothing was forgotten."
+
 test "the words taken are counted, with none from a suggestion that was turned down" {
   tab = open_after("")
   tab.click("Words you took")
@@ -71,6 +73,7 @@ test "starting over asks first, and forgets the life only if the reader agrees" 
   tab.click("Start over")
   tab.click("Forget this life")
   expect heading(tab) == "Two Voices in the Nest" and tab.is_focused(css("h1"))
+  expect not tab.is_visible(refusal)
   tab.reload()
   tab.click("Hatch")
   expect heading(tab) == "The other egg" and tab.count(css(".progress .done")) == 0
@@ -86,6 +89,7 @@ test "a question that's left open can't forget the life that another tab has sin
   play(second, "wwd")
   first.click("Forget this life")
   expect heading(second) == "Three days of rain" and heading(first) == "Three days of rain"
+  expect first.is_visible(refusal) and not second.is_visible(refusal)
 }
 
 test "a tab that has fallen behind can't forget choices that it hasn't shown" {
@@ -94,7 +98,23 @@ test "a tab that has fallen behind can't forget choices that it hasn't shown" {
   tab.click("Start over")
   tab.click("Forget this life")
   expect tab.stored(:local, "bookmark") == saved(turncoat)
-  expect heading(tab) == "Whose child have you been?"
+  expect heading(tab) == "Whose child have you been?" and tab.is_visible(refusal)
+
+  // It has caught up now.
+  tab.click("Start over")
+  tab.click("Forget this life")
+  expect heading(tab) == "Two Voices in the Nest"
+}
+
+test "a life that the browser won't save can still be forgotten" {
+  tab = open_after("d")
+  tab.set_storage_full(true)
+  play(tab, "ww")
+  expect heading(tab) == "Three days of rain"
+  tab.click("Start over")
+  tab.click("Forget this life")
+  tab.click("Hatch")
+  expect heading(tab) == "The other egg"
 }
 
 test "a second life has a new seed, and its own guess" {

@@ -21,9 +21,10 @@ pub fn grant(edit saved: Bookmark?, seen: Bookmark?, request: Request) {
     }
   }
 
+  if saved != seen { return }
   match request {
     :hatch(seed) => if saved is none { saved = Bookmark { seed } }
-    :follow(step) => if edit saved is some(latest) and seen == latest { latest.follow(step) }
+    :follow(step) => if edit saved is some(mark) { mark.follow(step) }
     :forget => saved = none
   }
 }

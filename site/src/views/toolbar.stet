@@ -34,6 +34,7 @@ pub view Toolbar(life: Life) {
 pub action start_over() {
   skip if running
 
+  seen = reading.mark
   is_sure = await dialog.confirm(
     "Go back into the egg?",
     detail: "This life will be forgotten. In the next, the voices may take different sides.",
@@ -41,7 +42,7 @@ pub action start_over() {
     decline: "Keep it",
     is_destructive: true,
   )
-  if is_sure { reading.forget() }
+  if is_sure { reading.forget(seen) }
 }
 
 view Progress(done: Int) {
