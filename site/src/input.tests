@@ -1,6 +1,6 @@
 // The ways that people press things, and the screens that they do it on.
 import test_tabs { css, open_tab }
-import ./helpers { heading, open_after, turncoat }
+import ./helpers { heading, open_after, saved, turncoat }
 
 with test_tabs
 
@@ -76,6 +76,24 @@ test "a number pressed in a dialog decides nothing" {
   tab.press("1")
   tab.press("escape")
   expect tab.count(css("dialog")) == 0 and tab.count(css(".choice")) == 2
+}
+
+test "a number that decides nothing leaves the focus where it was" {
+  tab = open_after("w")
+  tab.press("1")
+  tab.press_in("Words you took", "2")
+  tab.press("enter")
+  expect heading(tab) == "A mouth like a poppy" and tab.count(css("dialog")) == 1
+}
+
+test "a tab that catches up shows the new day from its top" {
+  tab = open_after("w")
+  tab.resize(360, 640)
+  tab.store(:local, "bookmark", saved("wwdwwwwd"), is_heard: false)
+  tab.click(css("#choose-wait"))
+  expect heading(tab) == "The grey bird"
+  expect not tab.bounding_box(css("h1")).overlaps(tab.bounding_box(css(".plate")))
+  expect tab.is_focused(css("h1"))
 }
 
 test "the second half of a double click doesn't answer the page that comes next" {
