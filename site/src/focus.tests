@@ -1,0 +1,54 @@
+// Where the focus is, which is all that a reader with a keyboard has to go by.
+import json
+import test_tabs { BrowserTab, css, open_blank_tab }
+import ./helpers { stances, turncoat }
+import ./rules/bookmark { Bookmark }
+
+with test_tabs
+
+type Screen = cover | early_day | late_day | outcome | guessing | ending
+
+fn bookmark_at(screen: Screen) -> Bookmark? {
+  match screen {
+    :cover => none
+    :early_day => Bookmark { seed: 1, picks: stances("w") }
+    :late_day => Bookmark { seed: 1, picks: stances("wwdwwwwd") }
+    :outcome => Bookmark { seed: 1, picks: stances("wwdwwwwdw"), is_lingering: true }
+    :guessing => Bookmark { seed: 1, picks: stances(turncoat) }
+    :ending => Bookmark { seed: 1, picks: stances(turncoat), guess: :reed }
+  }
+}
+
+fn open_at(screen: Screen) -> BrowserTab {
+  tab = open_blank_tab()
+  tab.store(:local, "bookmark", json.encode(bookmark_at(screen)))
+  tab.visit("/")
+  tab
+}
+
+// The last button on each screen, or the link that's in its place.
+table last_control(screen: Screen) -> Str {
+  :early_day or :late_day       => "#choose-wait"
+  :guessing                     => ".guess:last-child"
+  :cover or :outcome or :ending => ".onward"
+}
+
+test "a press moves the focus to what's new on the page, or else leaves it alone" {
+  set_time_limit(180s)
+  (shown, latest, is_number) = (each(Screen.all), each(Screen.all), each(false, true))
+  tab = open_at(shown)
+  tab.store(:local, "bookmark", json.encode(bookmark_at(latest)), is_heard: false)
+  before = tab.screen()
+  control = css(last_control(shown))
+
+  // The ending's link isn't a step in the story.
+  tab.press_in(control, if is_number or shown == :ending { "1" } else { "enter" })
+
+  if shown == latest and shown is :early_day | :late_day {
+    expect tab.is_focused(css("#outcome"))
+  } else if tab.screen() == before {
+    expect tab.is_focused(control)
+  } else {
+    expect tab.is_focused(css("h1"))
+  }
+}
