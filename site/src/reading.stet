@@ -17,8 +17,11 @@ pub fn hatch() {
 
 pub fn follow(step: Step) {
   seen = @mark else return
-  save(seen, :follow(step))
-  if step is :choose(_) { Window.focus("outcome") } else { show_new_page() }
+  is_granted = save(seen, :follow(step))
+  if @mark == seen { return }
+
+  // A tab that had fallen behind is now on a page that the reader hasn't seen.
+  if is_granted and step is :choose(_) { Window.focus("outcome") } else { show_new_page() }
 }
 
 // `seen` is the bookmark as it was when the reader was asked, since another tab may have changed it
@@ -32,7 +35,9 @@ pub fn forget(seen: Bookmark?) {
   show_new_page()
 }
 
-fn save(seen: Bookmark?, request: Request) { @saved.change(it => grant(edit it, seen, request)) }
+fn save(seen: Bookmark?, request: Request) -> ignorable Bool {
+  @saved.change(it => grant(edit it, seen, request))
+}
 
 fn show_new_page() {
   Window.focus("heading")

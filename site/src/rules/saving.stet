@@ -4,15 +4,16 @@ import ./bookmark { Bookmark, Step, after }
 pub type Request = hatch(seed: u32) | follow(Step) | forget
 
 // `seen` is the bookmark that the reader was looking at when they made the request.
-pub fn grant(edit saved: Bookmark?, seen: Bookmark?, request: Request) {
+pub fn grant(edit saved: Bookmark?, seen: Bookmark?, request: Request) -> Bool {
   // The reader never loses a life, a choice or a guess, unless they asked to forget just that.
   claim if old saved is some(before) and not (request is :forget and seen == before) {
     saved is some(kept) and carries_on(kept, before)
   }
 
   // A request is granted just when it answers the page that's saved.
-  claim if old saved != seen { saved == old saved }
-  claim if old saved == seen {
+  claim result == (old saved == seen)
+  claim if not result { saved == old saved }
+  claim if result {
     match (seen, request) {
       (none, :hatch(seed)) => saved == Bookmark { seed }
       (some(mark), :follow(step)) => saved == after(mark, step)
@@ -21,12 +22,14 @@ pub fn grant(edit saved: Bookmark?, seen: Bookmark?, request: Request) {
     }
   }
 
-  if saved != seen { return }
+  if saved != seen { return false }
   match request {
     :hatch(seed) => if saved is none { saved = Bookmark { seed } }
     :follow(step) => if edit saved is some(mark) { mark.follow(step) }
     :forget => saved = none
   }
+
+  true
 }
 
 spec fn carries_on(later: Bookmark, earlier: Bookmark) -> Bool {
