@@ -33,16 +33,13 @@ table last_control(screen: Screen) -> Str {
   :cover or :outcome or :ending => ".onward"
 }
 
-test "a press moves the focus to what's new on the page, or else leaves it alone" {
-  set_time_limit(180s)
-  (shown, latest, is_number) = (each(Screen.all), each(Screen.all), each(false, true))
+// The tab is at `shown`, and hasn't heard that what's saved is `latest`.
+fn expect_focus_after_press(shown: Screen, latest: Screen, is_number: Bool) {
   tab = open_at(shown)
   tab.store(:local, "bookmark", json.encode(bookmark_at(latest)), is_heard: false)
   before = tab.screen()
   control = css(last_control(shown))
-
-  // The ending's link isn't a step in the story.
-  tab.press_in(control, if is_number or shown == :ending { "1" } else { "enter" })
+  tab.press_in(control, if is_number { "1" } else { "enter" })
 
   if shown == latest and shown is :early_day | :late_day {
     expect tab.is_focused(css("#outcome"))
@@ -51,4 +48,22 @@ test "a press moves the focus to what's new on the page, or else leaves it alone
   } else {
     expect tab.is_focused(css("h1"))
   }
+}
+
+// The ending is tested apart, because its chart needs Chromium, which is slower.
+const before_the_ending = Screen.all.filter(screen => screen != :ending)
+
+test "a press moves the focus to what's new on the page, or else leaves it alone" {
+  set_time_limit(120s)
+  expect_focus_after_press(each(before_the_ending), each(before_the_ending), each(false, true))
+}
+
+test "so does a press in a tab that has missed the ending" {
+  set_time_limit(120s)
+  expect_focus_after_press(each(before_the_ending), :ending, each(false, true))
+}
+
+test "so does a number at the ending" {
+  set_time_limit(120s)
+  expect_focus_after_press(:ending, each(Screen.all), true)
 }
