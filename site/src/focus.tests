@@ -67,3 +67,12 @@ test "so does a number at the ending" {
   set_time_limit(120s)
   expect_focus_after_press(:ending, each(Screen.all), true)
 }
+
+test "going back to the toolbar in a narrow window brings it out from under the picture" {
+  tab = open_at(:late_day)
+  tab.resize(360, 640)
+  for _ in 0..4 { tab.press("tab") }
+  for _ in 0..3 { tab.press("shift+tab") }
+  expect tab.is_focused("Words you took")
+  expect not tab.bounding_box("Words you took").overlaps(tab.bounding_box(css(".plate")))
+}
