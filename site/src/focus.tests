@@ -76,3 +76,19 @@ test "going back to the toolbar in a narrow window brings it out from under the 
   expect tab.is_focused("Words you took")
   expect not tab.bounding_box("Words you took").overlaps(tab.bounding_box(css(".plate")))
 }
+
+test "whatever Tab or Shift+Tab reaches is in plain sight, in a window of any shape" {
+  set_time_limit(120s)
+  tab = open_at(each(Screen.all))
+
+  // The picture is above the text in the first three, and stays there in all but the first.
+  (width, height) = each((320, 480), (320, 640), (640, 700), (700, 360))
+  tab.resize(width, height)
+  controls = tab.count(css(".leaf :is(a, button)"))
+  for press in 1..2 * controls {
+    tab.press(if press <= controls { "tab" } else { "shift+tab" })
+    focused = tab.bounding_box(css(".leaf :focus"))
+    expect not focused.overlaps(tab.bounding_box(css(".plate")))
+    expect 0.0 < focused.y + focused.height / 2.0 < F64(height)
+  }
+}
