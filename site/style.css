@@ -58,18 +58,22 @@ body { background: var(--paper); color: var(--ink) }
 }
 
 /* The page is an open book, with a picture on the left. On a phone the picture goes on top. */
-.spread { display: grid; min-height: 100dvh; grid-template: auto 1fr / minmax(0, 1fr) }
-.plate { height: min(68vw, 38dvh); overflow: hidden }
+.spread { --plate-height: min(68vw, 38dvh); display: grid; min-height: 100dvh; grid-template: auto 1fr / minmax(0, 1fr) }
+.plate { height: var(--plate-height); overflow: hidden }
 .leaf { display: flex; flex-direction: column; gap: 0.6rem; padding: 0.9rem clamp(1.1rem, 4vw, 4rem) 2rem }
 
 /* If there's room, the picture stays in sight, since it changes with each choice. */
 @media (min-height: 40rem) {
   .plate { position: sticky; top: 0; z-index: 1 }
+
+  /* Otherwise the browser would think that a focused control under the picture was in view. */
+  .leaf :is(a, button) { scroll-margin-top: calc(var(--plate-height) + 0.5rem) }
 }
 
 @media (min-width: 56rem), (min-width: 36rem) and (orientation: landscape) {
   .spread { grid-template: 1fr / minmax(0, 1fr) minmax(0, 1fr) }
   .plate { position: sticky; top: 0; height: 100dvh }
+  .leaf :is(a, button) { scroll-margin-top: 0 }
 
   /* The text hangs from a fixed height, so that it doesn't jump when an outcome is added. */
   .leaf .passage { margin-top: max(0rem, 50dvh - 21rem) }
