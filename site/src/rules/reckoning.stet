@@ -2,7 +2,7 @@
 import ./disguise { accepted_phrases, was_accepted }
 import ./life { Life }
 import ./scene { Stance }
-import ./suggestion { Suggestion, Turn, times_followed }
+import ./suggestion { Turn, times_followed }
 import ./voices { Phrase }
 
 pub data Tally {
@@ -52,15 +52,21 @@ pub fn source_of(phrase: Phrase, past: [Turn]) -> Int? {
 // A borrowed phrase, and the day that it was taken from.
 pub data Loan { key phrase: Phrase, source: Int }
 
-pub fn loans(said: Suggestion, past: [Turn]) -> List<Loan> {
+// What one of a day's suggestions had borrowed.
+pub fn loans(life: Life, day: Int, stance: Stance) -> List<Loan> {
+  require 0 <= day < life.turns.size
+  spec made = life.turns[day].offer.suggestion(stance)
+  claim never panics
   claim every phrase: Phrase {
     (any loan in result { loan.phrase == phrase })
-      == (said.says(phrase) and phrase.owner != said.author)
+      == (made.says(phrase) and phrase.owner != made.author)
   }
 
-  claim result.size == said.phrases().count(phrase => phrase.owner != said.author)
-  claim every loan in result { source_of(loan.phrase, past) == loan.source }
+  claim result.size == made.phrases().count(phrase => phrase.owner != made.author)
+  claim every loan in result { source_of(loan.phrase, life.turns[..day]) == loan.source }
 
+  said = life.turns[day].offer.suggestion(stance)
+  past = life.turns[..day]
   borrowed = said.phrases().filter(phrase => phrase.owner != said.author)
   borrowed.map(phrase => Loan {
     phrase,

@@ -45,10 +45,9 @@ view Entry(life: Life, day: Int, turn: Turn) {
     <p class="telling">{life.telling(today)}</p>
     <div class="pair">
       for stance in Stance.all {
-        said = turn.offer.suggestion(stance)
         <Unmasked
-          said={said}
-          loans={loans(said, life.turns[..day])}
+          said={turn.offer.suggestion(stance)}
+          loans={loans(life, day, stance)}
           was_followed={stance == turn.pick}
         />
       }
