@@ -107,16 +107,50 @@ pub fn persuaders(turns: [Turn]) -> List<Persuader> {
     }
   }
 
+  claim every later in 0..result.size {
+    every earlier in 0..later {
+      result[earlier].times > result[later].times
+        or is_heard_first(result[earlier].phrase, result[later].phrase, accepted_phrases(turns))
+    }
+  }
+
   heard = accepted_phrases(turns)
   var counts = Map<Phrase, Int>()
   for done, phrase in heard {
     invariant every other: Phrase { counts.has(other) == heard[..done].has(other) }
     invariant every other, times in counts { times == heard[..done].count(it => it == other) }
+    invariant every later in 0..counts.size {
+      every earlier in 0..later {
+        is_heard_first(counts.keys()[earlier], counts.keys()[later], heard)
+      }
+    }
 
     counts.get_or_insert(phrase, 0) += 1
   }
 
-  counts.map((phrase, times) => Persuader { phrase, times }).sorted_by(it => -it.times)
+  as_heard = counts.map((phrase, times) => Persuader { phrase, times })
+  prove every later in 0..as_heard.size {
+    every earlier in 0..later {
+      is_heard_first(as_heard[earlier].phrase, as_heard[later].phrase, heard)
+    }
+  }
+
+  spec unsorted = as_heard
+  ranked = as_heard.sorted_by(it => -it.times)
+  prove every later in 0..ranked.size {
+    every earlier in 0..later {
+      ranked[earlier].times > ranked[later].times
+        or is_heard_first(ranked[earlier].phrase, ranked[later].phrase, heard)
+    }
+  } by {
+    tied_items_kept_order(ranked, unsorted, earlier, later, (a, b) => -a.times < -b.times)
+  }
+
+  ranked
+}
+
+spec fn is_heard_first(one: Phrase, other: Phrase, heard: [Phrase]) -> Bool {
+  heard.find(one) is some(first) and heard.find(other) is some(second) and first < second
 }
 
 // "Words you took" promises that anything which it doesn't list can only come from its owner.
