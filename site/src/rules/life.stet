@@ -138,7 +138,6 @@ pub fn replay(seed: u32, picks: [Stance]) -> Life {
 
   var life = Life(seed)
   for done, pick in picks {
-    invariant life.seed == seed and life.turns.size == min(done, scenes.size)
     invariant life == lived_through(seed, picks[..done])
 
     life.choose(pick)
