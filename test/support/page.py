@@ -1,4 +1,4 @@
-"""Opens the built site in Chromium, for what a page test can't read: colors and whole markup."""
+"""Opens the built site in Chromium, for what a page test can't do: colors, whole markup, crashes."""
 import contextlib
 import functools
 import http.server
@@ -93,7 +93,8 @@ def find_chromium():
 
 
 @contextlib.contextmanager
-def open_page():
+def open_device():
+    """Serves the site, and gives a function that starts Chromium on it, always with one profile."""
     signal.signal(signal.SIGALRM, lambda *_: sys.exit("The script ran out of time."))
     signal.alarm(TIME_LIMIT_SECONDS)
     files = functools.partial(QuietFiles, directory=os.environ["SITE"])
@@ -101,13 +102,26 @@ def open_page():
     threading.Thread(target=server.serve_forever, daemon=True).start()
 
     with tempfile.TemporaryDirectory(ignore_cleanup_errors=True) as profile:
-        # Chromium wants its pipes as files 3 and 4. It opens no page but this project's own.
-        command = ["sh", "-c", 'exec "$@" 3<&0 4>&1 >/dev/null 2>&1', "sh", find_chromium()]
-        flags = ["--headless", "--no-sandbox", "--disable-background-networking"]
-        flags += ["--remote-debugging-pipe", f"--user-data-dir={profile}"]
-        browser = subprocess.Popen(command + flags, stdin=subprocess.PIPE, stdout=subprocess.PIPE)
-        try:
-            yield Page(browser, f"http://127.0.0.1:{server.server_port}/")
-        finally:
-            browser.terminate()
-            browser.wait()
+        yield lambda: run_chromium(profile, f"http://127.0.0.1:{server.server_port}/")
+
+
+@contextlib.contextmanager
+def run_chromium(profile, address):
+    """It ends by being killed, along with its helpers, so it has no chance to save anything."""
+    # Chromium wants its pipes as files 3 and 4. It opens no page but this project's own.
+    command = ["sh", "-c", 'exec "$@" 3<&0 4>&1 >/dev/null 2>&1', "sh", find_chromium()]
+    flags = ["--headless", "--no-sandbox", "--disable-background-networking"]
+    flags += ["--remote-debugging-pipe", f"--user-data-dir={profile}"]
+    pipes = {"stdin": subprocess.PIPE, "stdout": subprocess.PIPE}
+    browser = subprocess.Popen(command + flags, start_new_session=True, **pipes)
+    try:
+        yield Page(browser, address)
+    finally:
+        os.killpg(browser.pid, signal.SIGKILL)
+        browser.wait()
+
+
+@contextlib.contextmanager
+def open_page():
+    with open_device() as start_browser, start_browser() as page:
+        yield page

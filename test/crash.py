@@ -1,0 +1,22 @@
+#!/usr/bin/env python3
+"""A reader whose browser is killed finds the same life, at the same place, when it starts again."""
+import time
+
+from support.page import open_device
+
+with open_device() as start_browser:
+    with start_browser() as page:
+        page.wait_for(".cover")
+        page.click(".onward", until=".choices")
+        for stance in ["wait", "wait", "dare", "wait", "dare"]:
+            page.click(f"#choose-{stance}", until="#outcome")
+            page.click("#outcome button", until=".choices")
+        shown = page.texts(".passage")
+
+        # The reader gets a few lines into the day. Chromium takes five seconds or more to write
+        # what a page has saved in the ordinary way.
+        time.sleep(3)
+
+    with start_browser() as page:
+        page.wait_for("[aria-label='5 of 13 choices made']")
+        assert page.texts(".passage") == shown
