@@ -66,6 +66,23 @@ test "a reload changes neither the wording nor the place" {
   expect tab.texts(css(".slip")) == [offered[1]] and tab.is_visible("Go on")
 }
 
+test "a life that an earlier version saved carries on, and stays gone once it's forgotten" {
+  tab = open_tab("/")
+  tab.store(:local, "bookmark", saved("dw"))
+  tab.reload()
+  expect heading(tab) == "The crow"
+  if each(false, true) {
+    play(tab, "w")
+    tab.reload()
+    expect heading(tab) == "Three days of rain"
+  }
+
+  tab.click("Start over")
+  tab.click("Forget this life")
+  tab.reload()
+  expect heading(tab) == "Two Voices in the Nest"
+}
+
 test "two tabs live the same life" {
   first = open_after("d")
   second = open_tab("/")
@@ -77,23 +94,23 @@ test "two tabs live the same life" {
 
 test "a tab that has fallen behind can't decide a day that it hasn't shown" {
   tab = open_after("d")
-  tab.store(:local, "bookmark", saved("dw"), is_heard: false)
+  tab.store(:unsent, "bookmark", saved("dw"), is_heard: false)
   expect heading(tab) == "A mouth like a poppy"
   tab.click(css("#choose-dare"))
-  expect tab.stored(:local, "bookmark") == saved("dw")
+  expect tab.stored(:unsent, "bookmark") == saved("dw")
   expect heading(tab) == "The crow" and tab.count(css(".choice")) == 2
 }
 
 test "a tab that's still at the cover can't hatch over another's life" {
   tab = open_tab("/")
-  tab.store(:local, "bookmark", saved("dw"), is_heard: false)
+  tab.store(:unsent, "bookmark", saved("dw"), is_heard: false)
   tab.click("Hatch")
-  expect tab.stored(:local, "bookmark") == saved("dw") and heading(tab) == "The crow"
+  expect tab.stored(:unsent, "bookmark") == saved("dw") and heading(tab) == "The crow"
 }
 
 test "a damaged bookmark opens at the cover, and the story can be read" {
   tab = open_tab("/")
-  tab.store(:local, "bookmark", `{"seed":-1,"picks":["fly"]}`)
+  tab.store(:unsent, "bookmark", `{"seed":-1,"picks":["fly"]}`)
   tab.reload()
   tab.click("Hatch")
   expect heading(tab) == "The other egg"

@@ -1,6 +1,6 @@
 // Where the focus is, which is all that a reader with a keyboard has to go by.
 import json
-import test_tabs { BrowserTab, css, open_blank_tab }
+import test_tabs { BrowserTab, css, open_tab }
 import ./helpers { stances, turncoat }
 import ./rules/bookmark { Bookmark }
 
@@ -20,9 +20,9 @@ fn bookmark_at(screen: Screen) -> Bookmark? {
 }
 
 fn open_at(screen: Screen) -> BrowserTab {
-  tab = open_blank_tab()
-  tab.store(:local, "bookmark", json.encode(bookmark_at(screen)))
-  tab.visit("/")
+  tab = open_tab("/")
+  tab.store(:unsent, "bookmark", json.encode(bookmark_at(screen)))
+  tab.reload()
   tab
 }
 
@@ -36,7 +36,7 @@ table last_control(screen: Screen) -> Str {
 // The tab is at `shown`, and hasn't heard that what's saved is `latest`.
 fn expect_focus_after_press(shown: Screen, latest: Screen, is_number: Bool) {
   tab = open_at(shown)
-  tab.store(:local, "bookmark", json.encode(bookmark_at(latest)), is_heard: false)
+  tab.store(:unsent, "bookmark", json.encode(bookmark_at(latest)), is_heard: false)
   before = tab.screen()
   control = css(last_control(shown))
   tab.press_in(control, if is_number { "1" } else { "enter" })

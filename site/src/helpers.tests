@@ -16,7 +16,7 @@ pub fn saved(letters: Str, seed: u32 = 1) -> Text {
 
 pub fn open_after(letters: Str, seed: u32 = 1) -> BrowserTab {
   tab = open_tab("/")
-  tab.store(:local, "bookmark", saved(letters, seed: seed))
+  tab.store(:unsent, "bookmark", saved(letters, seed: seed))
   tab.reload()
   tab
 }

@@ -89,7 +89,7 @@ test "a number that decides nothing leaves the focus where it was" {
 test "a tab that catches up shows the new day from its top" {
   tab = open_after("w")
   tab.resize(360, 640)
-  tab.store(:local, "bookmark", saved("wwdwwwwd"), is_heard: false)
+  tab.store(:unsent, "bookmark", saved("wwdwwwwd"), is_heard: false)
   tab.click(css("#choose-wait"))
   expect heading(tab) == "The grey bird"
   expect not tab.bounding_box(css("h1")).overlaps(tab.bounding_box(css(".plate")))

@@ -6,7 +6,11 @@ import ./rules/saving { Request, grant }
 
 const unhatched: Bookmark? = none
 
-live saved = storage.slot("bookmark", unhatched)
+// Earlier versions of the page kept the bookmark here. It stands in until the next save.
+live legacy = storage.slot("bookmark", unhatched)
+
+// Unlike the ordinary area, :unsent outlasts a browser that's killed.
+live saved = storage.slot("bookmark", @legacy.value, area: :unsent)
 
 pub live mark = @saved.value
 

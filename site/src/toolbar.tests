@@ -94,10 +94,10 @@ test "a question that's left open can't forget the life that another tab has sin
 
 test "a tab that has fallen behind can't forget choices that it hasn't shown" {
   tab = open_after("w")
-  tab.store(:local, "bookmark", saved(turncoat), is_heard: false)
+  tab.store(:unsent, "bookmark", saved(turncoat), is_heard: false)
   tab.click("Start over")
   tab.click("Forget this life")
-  expect tab.stored(:local, "bookmark") == saved(turncoat)
+  expect tab.stored(:unsent, "bookmark") == saved(turncoat)
   expect heading(tab) == "Whose child have you been?" and tab.is_visible(refusal)
 
   // It has caught up now.
@@ -125,7 +125,7 @@ test "a second life has a new seed, and its own guess" {
   tab.click("Forget this life")
   expect tab.count(css("#reprint")) == 0
   tab.click("Hatch")
-  expect not (tab.stored(:local, "bookmark") else "").contains(`"seed":1,`)
+  expect not (tab.stored(:unsent, "bookmark") else "").contains(`"seed":1,`)
   play(tab, turncoat)
   expect heading(tab) == "Whose child have you been?"
 }

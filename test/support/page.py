@@ -13,6 +13,9 @@ import threading
 
 TIME_LIMIT_SECONDS = 300
 
+# This is where Stet puts the slot "bookmark" of the area :unsent.
+BOOKMARK_KEY = "stet-account/:unsent/bookmark"
+
 
 class Page:
     """A tab, driven by the DevTools protocol over a pair of pipes."""
@@ -76,7 +79,10 @@ class Page:
         self.open_at({"seed": seed, "picks": picks})
 
     def open_at(self, bookmark):
-        self.run("text => localStorage.setItem('bookmark', text)", json.dumps(bookmark))
+        # The page keeps a second copy against crashes. It's left first, so that it can't write that.
+        self.call("Page.navigate", url=self.address + "egg.svg")
+        self.call("Storage.clearDataForOrigin", origin=self.address, storageTypes="local_storage,indexeddb")
+        self.run("(key, text) => localStorage.setItem(key, text)", BOOKMARK_KEY, json.dumps(bookmark))
         self.call("Page.navigate", url=self.address)
         self.wait_for(".toolbar" if bookmark else ".cover")
 
