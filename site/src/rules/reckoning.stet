@@ -110,7 +110,7 @@ pub fn persuaders(turns: [Turn]) -> List<Persuader> {
   claim every later in 0..result.size {
     every earlier in 0..later {
       result[earlier].times > result[later].times
-        or is_heard_first(result[earlier].phrase, result[later].phrase, accepted_phrases(turns))
+        or is_heard_first(result[earlier].phrase, result[later].phrase, words_in_order(turns))
     }
   }
 
@@ -147,6 +147,14 @@ pub fn persuaders(turns: [Turn]) -> List<Persuader> {
   }
 
   ranked
+}
+
+spec fn words_in_order(turns: [Turn]) -> [Phrase] {
+  turns.flat_map(turn => [
+    turn.accepted().pet_name,
+    turn.accepted().reason,
+    turn.accepted().refrain,
+  ])
 }
 
 spec fn is_heard_first(one: Phrase, other: Phrase, heard: [Phrase]) -> Bool {
