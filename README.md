@@ -8,7 +8,8 @@ suggestion tinted by its true author and every borrowed phrase traced to the day
 
 Click a suggestion to follow it, or press 1 or 2, and then Enter to go on. If a button has the focus,
 Enter presses that instead. "Words you took" lists all that a voice could have learned so far. The
-browser keeps your place.
+browser keeps your place, even if it crashes, and all of its tabs share one life. If another tab has
+moved on, a choice or a "Forget this life" isn't acted on, and the page catches up instead.
 
     stet run --watch       # serves it at http://127.0.0.1:8080
     stet test
@@ -17,6 +18,19 @@ browser keeps your place.
     stet release           # writes the site to site/dist
 
 It's written in Stet, whose pages are experimental. It has been tried only in Chromium.
+
+## Questions for the owner
+
+- **Should a saved life outlast a rewrite of the story?** Only the seed, the picks and the guess are
+  saved. So a release that changes the phrases or a day's sides rewords lives that are under way, and
+  may change their authors. The alternative is to save every suggestion, or to restart such lives.
+- **Should these loose ends in the story be tidied?** They're left as they were written.
+  - On day 76, "She said nothing about when to go" means the grey bird of day 44, but follows a
+    sentence about an elder bush.
+  - On day 22, "hold tight and beat your wings where you are" ends with you a yard above the reed.
+    That's taken here as a consequence of the deed, and not as a misstatement of it.
+  - The pictures give your mother a whole tail after the crow has had it, and leave Pip out on days
+    22, 44 and 63, where the text has her.
 
 ## How the voices work
 
@@ -62,24 +76,29 @@ These hold for every life, whatever you choose. The first three are the brief's.
 
 - The ending's figures count the days on which you followed Blood, followed Reed, were offered a
   disguise and followed one.
-- Every borrowed phrase, and no other, is traced to the first day that you accepted it. On that day
-  you really did follow the voice that it was borrowed from.
+- Every borrowed phrase, and no other, is traced to the first day that you accepted it, and tracing
+  it never panics. On that day you really did follow the voice that it was borrowed from.
 - "Words you took" has just the phrases that you accepted, in disguise or not, each once with its
-  count, and the commonest first. A phrase on offer that it doesn't list is its speaker's own.
+  count. The commonest come first, and ties are in the order that you accepted them, so the list
+  depends on no author. A phrase on offer that it doesn't list is its speaker's own.
+
+**What's saved** (saving.stet)
+
+- No request loses a life, a choice or a guess, except one to forget the very bookmark that's saved.
+- A request is granted just when the bookmark that it names is the saved one, and otherwise changes
+  nothing.
 
 **What a handler may do** (site/src/app.stet, which relies on Stet's experimental model of a page)
 
-- `forget` is called only after a yes in a dialog. The compiler checks that nothing writes to storage
-  but `hatch`, `follow` and `forget`.
+- A request to forget is made only after a yes in a dialog. The compiler checks that nothing writes
+  to storage but `save`, in reading.stet.
 
 ### Where the proofs stop
 
 They end at the values that the rules hand to the page. They don't cover what a view draws, which
-step a button or a key asks for, or what reading.stet saves and loads. They take the story's text and
-the table of phrases as given.
-
-The reprint **checks at run time** that each borrowed phrase has a source. It's proved that one exists,
-but not that the view looks for it among the right days.
+step a button or a key asks for, or what a dialog asks. Nor do they cover that a request names the
+bookmark that you were looking at, or that `save` stores what the rule decided. They take the story's
+text and the table of phrases as given.
 
 ### Only tested
 
@@ -88,27 +107,31 @@ but not that the view looks for it among the right days.
 - That nothing but the phrases gives an author away from the fourth choice until the ending.
   test/hidden_authors.py makes the same picks in lives whose sides differ, sixteen in all. With the
   phrases blanked, every screen's whole markup has to be the same, picture included. That leaves out
-  the length, counts and order of "Words you took". Other tests check that its ties are in the order
-  that you heard them.
+  the length, counts and order of "Words you took", which are proved above.
 - That Blood is painted red and Reed blue-green, on the cover, the signed days, the ending, the chart
   and the reprint. test/colors.py reads the colors that Chromium computes, in light mode, dark mode and
   print. It doesn't look at pixels.
 - That sides differ between lives, and that every reader meets a disguise by the sixth choice.
 - Reloading, two tabs, a tab that has fallen behind, a damaged or full storage, double clicks, the
   keys and a small phone.
+- That your place outlasts a killed browser (test/crash.py), and that a life saved by an earlier
+  version carries on.
+- That a press moves the focus to what's new or else leaves it alone, and that tabbing never leaves
+  it under the picture.
 
 Nothing checks that the prose is true to itself, as in whether an outcome describes its deed. Whether
-the pictures, dark mode and the print styles look good was checked only by eye, on a screen.
+the pictures, dark mode and the print styles look good was checked only by eye, on a screen and in a
+PDF.
 
 ## Where things are
 
 | In site/src | What's there |
 |-|-|
-| rules/ | The voices, disguise, a life and what's counted from it. It has no vars or views |
+| rules/ | The voices, disguise, a life, what's counted from it and what may be saved. It has no vars or views |
 | story/ | The thirteen days and the endings |
 | views/, art/ | The pages and the SVG pictures |
 | reading.stet | The only saved state: a seed, your picks and your guess |
 
-The page uses Stet's look, icons, dialog, tooltips and shortcuts. It leaves out extra/diff_view,
-since the reprint marks whose a phrase is and doesn't compare two texts, and extra/data_table, since
-"Words you took" is a short list in one fixed order.
+The page uses Stet's look, icons, dialog, toasts, tooltips and shortcuts. It leaves out
+extra/diff_view, since the reprint marks whose a phrase is and doesn't compare two texts, and
+extra/data_table, since "Words you took" is a short list in one fixed order.

@@ -14,7 +14,7 @@ import ./views/toolbar { Toolbar }
 // No handler forgets a life without asking.
 claim before reading.save(_, request) { request is not :forget or dialog.confirm returned true }
 
-// Nor does any write the bookmark without going through `grant`.
+// Nor does any go around reading.save to write the bookmark.
 claim never uses Storage.set except [reading.save]
 
 view Page() {
