@@ -21,9 +21,6 @@ It's written in Stet, whose pages are experimental. It has been tried only in Ch
 
 ## Questions for the owner
 
-- **Should a saved life outlast a rewrite of the story?** Only the seed, the picks and the guess are
-  saved. So a release that changes the phrases or a day's sides rewords lives that are under way, and
-  may change their authors. The alternative is to save every suggestion, or to restart such lives.
 - **Should these loose ends in the story be tidied?** They're left as they were written.
   - On day 76, "She said nothing about when to go" means the grey bird of day 44, but follows a
     sentence about an elder bush.
@@ -45,6 +42,13 @@ Where the brief was silent, these were decided here.
 - You fly with the family of the voice that you really followed more. Your guess changes nothing.
 
 ## The rules that it keeps
+
+### What a release may change
+
+**A saved life outlasts a new release.** Every suggestion in it, past or still to come, keeps its
+author, its deed and its three phrases, and so the life keeps its family. Only the seed, the picks and
+the guess are saved, so a release that wants other suggestions must give them to newly hatched lives
+only. Tellings, outcomes, motives and pictures may be edited freely.
 
 ### Proved
 
@@ -111,6 +115,9 @@ text and the table of phrases as given.
 - That Blood is painted red and Reed blue-green, on the cover, the signed days, the ending, the chart
   and the reprint. test/colors.py reads the colors that Chromium computes, in light mode, dark mode and
   print. It doesn't look at pixels.
+- That saved lives keep their suggestions. site/src/saved_lives.tests has one life word for word, and a
+  fingerprint of 8,192 more: one for each way to pick, each with its own seed. If it fails, the edit
+  is at fault, so don't update its answers.
 - That sides differ between lives, and that every reader meets a disguise by the sixth choice.
 - Reloading, two tabs, a tab that has fallen behind, a damaged or full storage, double clicks, the
   keys and a small phone.
