@@ -134,3 +134,12 @@ test "the picture shows what became of the other egg" {
   tab.click("Go on")
   expect tab.count(css(".pip")) == pips
 }
+
+test "day 76 names the grey bird, if the reader met her" {
+  (day_44, ending) = each(
+    ("d", "The grey bird said nothing about when to go."),
+    ("w", "and the berries with flies."),
+  )
+  tab = open_after("wwwwwwww{day_44}ww")
+  expect tab.texts(css(".telling")).join("").ends_with(ending)
+}
