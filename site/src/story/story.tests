@@ -16,3 +16,21 @@ test "after the third day, either voice may be behind either deed" {
     expect today.quarrels.map(it => it.author(:dare)) == [:blood, :reed]
   }
 }
+
+fn words_in(text: Str) -> List<Text> {
+  text.lower_ascii().replace(",", "").replace(".", "").words().list().map(word => word)
+}
+
+// An echo is written with an earlier day in mind, but it's read straight after today's telling.
+test "an echo opens with he or she only if the telling has someone for it to mean" {
+  female: List<Text> = ["she", "her", "mother", "pip"]
+  male: List<Text> = ["he", "him", "his", "father", "crow"]
+  for today in scenes {
+    for echo in today.echoes {
+      opening = words_in(echo.text)[0]
+      told = words_in(today.telling)
+      if opening is "she" | "her" { expect told.any(word => female.has(word)) }
+      if opening is "he" | "his" { expect told.any(word => male.has(word)) }
+    }
+  }
+}
