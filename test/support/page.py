@@ -1,4 +1,4 @@
-"""Opens the built site in Chromium, for what a page test can't do: colors, whole markup, crashes."""
+"""Opens the built site in Chromium, for what a page test can't do: colors, shapes, markup, crashes."""
 import contextlib
 import functools
 import http.server
@@ -73,10 +73,13 @@ class Page:
     def texts(self, selector):
         return self.run("it => [...document.querySelectorAll(it)].map(e => e.textContent)", selector)
 
-    def open_after(self, letters, seed=1):
+    def resize(self, width, height):
+        self.call("Emulation.setDeviceMetricsOverride", width=width, height=height, deviceScaleFactor=1, mobile=False)
+
+    def open_after(self, letters, seed=1, is_lingering=False):
         """Each letter is a day on which the reader dared or waited."""
         picks = ["dare" if letter == "d" else "wait" for letter in letters]
-        self.open_at({"seed": seed, "picks": picks})
+        self.open_at({"seed": seed, "picks": picks, "is_lingering": is_lingering})
 
     def open_at(self, bookmark):
         # The page keeps a second copy against crashes. It's left first, so that it can't write that.
