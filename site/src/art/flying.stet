@@ -72,7 +72,15 @@ const mob = [
   (170, 380, false),
 ]
 
+// Where they are once the cuckoo has gone through the middle, and they've turned to give chase.
+const parted_mob = [
+  (190, 250, false), (280, 180, false), (610, 180, true), (570, 420, false), (400, 420, false),
+  (200, 390, false),
+]
+
 pub view Mob(pick: Stance?) {
+  places = if pick == :dare { parted_mob } else { mob }
+
   <At x={400} y={470}><BentReed/></At>
   if pick == :dare {
     <At x={480} y={290} size={1.15} tilt={-14}><FlyingCuckoo/></At>
@@ -86,7 +94,7 @@ pub view Mob(pick: Stance?) {
     <At x={374} y={372} tilt={12}><Warbler has_food={true}/></At>
   } else {
     <g class="tits">
-      for i, (x, y, faces_left) in mob key i {
+      for i, (x, y, faces_left) in places key i {
         <At x={x} y={y} size={0.75} tilt={20} faces_left={faces_left}><FlyingWarbler/></At>
       }
     </g>
