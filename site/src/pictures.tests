@@ -20,3 +20,12 @@ test "no bird of the mob covers my head or my beak as I fly through them" {
     expect not mob.any(bird => bird.overlaps(part))
   }
 }
+
+test "told to hold tight on day 22, I end the day with my feet on the reed" {
+  tab = open_outcome("wwwwww")
+  expect tab.texts(css(".slip strong")) == ["hold tight and beat your wings where you are"]
+  expect tab.has_text(css("#outcome"), "still gripping the reed")
+  expect tab.count(css(".cuckoo .beating")) == 2
+  feet = tab.bounding_box(css(".cuckoo .legs"))
+  expect feet.overlaps(tab.bounding_box(css(".figures .stem")))
+}
