@@ -6,22 +6,30 @@ from support.page import open_page
 
 DAYS = [1, 4, 8, 12, 17, 22, 29, 37, 44, 52, 63, 76, 88]
 
+# The deeds that end in the air. On day 88, waiting is only until first light.
+FLIGHTS = [(22, "d"), (37, "d"), (52, "d"), (63, "d"), (76, "d"), (88, "d"), (88, "w")]
+
 # Each measure is given these. A part is a shape, or a group of them.
 TOOLS = """
   const all = selector => [...document.querySelectorAll(`.figures ${selector}`)]
   const shapes = part => [part, ...part.querySelectorAll("*")].filter(it => it.isPointInFill)
+
+  // The browser's box leaves out the stroke.
+  const around = part => {
+    const { left, right, top, bottom } = part.getBoundingClientRect(), stroke = 8
+    return { left: left - stroke, right: right + stroke, top: top - stroke, bottom: bottom + stroke }
+  }
+  const holds = (box, { x, y }) => box.left < x && x < box.right && box.top < y && y < box.bottom
   const grid = part => {
-    const box = part.getBoundingClientRect(), points = []
+    const box = around(part), points = []
     for (let x = box.left; x < box.right; x += 2)
       for (let y = box.top; y < box.bottom; y += 2) points.push(new DOMPoint(x, y))
     return points
   }
   const painted = (part, points) => shapes(part).flatMap(shape => {
-    const { fill, stroke } = getComputedStyle(shape), inward = shape.getScreenCTM().inverse()
-    const box = shape.getBoundingClientRect(), margin = 8
-    return points.filter(({ x, y }) =>
-      x > box.left - margin && x < box.right + margin && y > box.top - margin && y < box.bottom + margin
-    ).filter(point => {
+    const { fill, stroke } = getComputedStyle(shape)
+    const box = around(shape), inward = shape.getScreenCTM().inverse()
+    return points.filter(point => holds(box, point)).filter(point => {
       const local = point.matrixTransform(inward)
       return fill != "none" && shape.isPointInFill(local) || stroke != "none" && shape.isPointInStroke(local)
     })
@@ -43,6 +51,16 @@ def check_heads(page):
     assert not intruders, f"A {intruders[0]} overlaps a cuckoo's head."
 
 
+def check_footing(page, is_flight):
+    """The reader is in the nest or has their feet on something, unless their deed was to fly."""
+    [is_settled] = measure(page, """all(".cuckoo:not(:is(.elder, .reflection, .far-off) *)").map(me => {
+      const feet = me.querySelector(".legs")
+      if (!feet) return all(".nest-hollow").some(nest => touches(me, nest))
+      return all(":is(.stem, .bark, .bank, .ragwort)").some(perch => touches(feet, perch))
+    })""")
+    assert is_settled != is_flight, f"The reader should{'' if is_flight else ' not'} be in the air."
+
+
 def every_picture():
     """The picks so far, and whether it's their outcome, with each choice over the egg and the crow."""
     pictures = set()
@@ -61,6 +79,7 @@ with open_page() as page:
         day = DAYS[len(letters) - is_outcome]
         try:
             check_heads(page)
+            check_footing(page, is_flight=is_outcome and (day, letters[-1]) in FLIGHTS)
         except AssertionError as fault:
             faults.append(f"Day {day}, after {letters}: {fault}")
     assert not faults, "\n".join(faults)
