@@ -1,4 +1,5 @@
 // The birds. A perched one has its feet at the origin, and a flying one its middle.
+import ./stage { At }
 
 pub view Warbler(has_food: Bool = false) {
   <g class="warbler">
@@ -35,8 +36,9 @@ pub view FlyingWarbler() {
 
 pub type Face = watchful | asleep | gaping
 
-pub view Cuckoo(face: Face = :watchful) {
+pub view Cuckoo(face: Face = :watchful, is_flapping: Bool = false) {
   <g class="cuckoo">
+    if is_flapping { <At x={4} y={-74} tilt={-38}><FarWing/></At> }
     <path class="legs" d="M10-26L8 0h14M28-30L28 0h14"/>
     <path class="wing" d="M-26-68L-146 2C-148 12-138 22-126 20L-26-30z"/>
     <path class="tail-spots" d="M-128 6h0M-108-5h0M-88-16h0"/>
@@ -46,15 +48,19 @@ pub view Cuckoo(face: Face = :watchful) {
       class="bars"
       d="M44-76q12 7 26 5M34-64q14 9 30 6M22-53q14 10 33 7M8-43q14 10 34 8M-10-35q14 9 32 9"
     />
-    <path class="wing" d="M38-100C10-106-40-66-94-8C-40-18 46-44 38-100z"/>
-    <path class="quills" d="M14-76C-6-56-36-34-66-20M22-64C6-48-14-36-36-28"/>
+    if is_flapping {
+      <At x={4} y={-74} tilt={-38}><NearWing/></At>
+    } else {
+      <path class="wing" d="M38-100C10-106-40-66-94-8C-40-18 46-44 38-100z"/>
+      <path class="quills" d="M14-76C-6-56-36-34-66-20M22-64C6-48-14-36-36-28"/>
+    }
     <g transform="translate(59 -114)"><Head face={face}/></g>
   </g>
 }
 
 pub view FlyingCuckoo() {
   <g class="cuckoo">
-    <path class="far-wing beating" d="M46-8C72-46 62-92 24-128C16-86 6-46 4-8z"/>
+    <FarWing/>
     <path class="wing" d="M-40-6L-148-8C-158 0-156 14-146 18L-40 14z"/>
     <path class="tail-spots" d="M-138 5h0M-116 5h0M-94 4h0"/>
     <path class="back" d="M60-20C20-16-20-14-56-5L-56 14C-10 34 50 30 76 8z"/>
@@ -63,9 +69,17 @@ pub view FlyingCuckoo() {
       class="bars"
       d="M38 7q5 7 4 14M22 10q5 7 3 14M6 11q4 7 2 14M-10 12q4 6 1 12M-26 14q3 4 1 7"
     />
-    <path class="wing beating" d="M38-8C42-54 4-104-66-144C-42-96-38-50-30-8C-20 6 30 10 38-8z"/>
+    <NearWing/>
     <g transform="translate(68 -6) scale(0.8)"><Head face={:watchful}/></g>
   </g>
+}
+
+view FarWing() {
+  <path class="far-wing beating" d="M46-8C72-46 62-92 24-128C16-86 6-46 4-8z"/>
+}
+
+view NearWing() {
+  <path class="wing beating" d="M38-8C42-54 4-104-66-144C-42-96-38-50-30-8C-20 6 30 10 38-8z"/>
 }
 
 // The cuckoo before it has a tail. It sits on the origin.

@@ -3,11 +3,11 @@ import ../rules/scene { Stance }
 import ./birds { Cuckoo, Face, FlyingCuckoo, FlyingWarbler, Warbler }
 import ./marsh { Bank }
 import ./stage { At }
-import ./trees { BentReed, Bough, DeadAlder, Willow }
+import ./trees { BentReed, Bough, DeadAlder, HauledReed, Willow }
 
 pub view FirstFlight(pick: Stance?) {
   <At x={580} y={552} size={0.9}><Willow/></At>
-  <At x={290} y={470}><BentReed/></At>
+  if pick == :wait { <At x={310} y={390}><HauledReed/></At> } else { <At x={290} y={470}><BentReed/></At> }
   if pick is none {
     <At x={280} y={470} size={1.05}><Cuckoo/></At>
     <At x={430} y={250} size={0.9} tilt={-10}><FlyingWarbler/></At>
@@ -15,8 +15,8 @@ pub view FirstFlight(pick: Stance?) {
     <At x={430} y={260} size={0.95} tilt={8}><FlyingCuckoo/></At>
     <At x={220} y={340} size={0.8} tilt={-10}><FlyingWarbler/></At>
   } else {
-    <At x={300} y={340} size={1.05} tilt={-24}><FlyingCuckoo/></At>
-    <At x={370} y={480} size={0.95} faces_left={true} tilt={-16}><Warbler/></At>
+    <At x={296} y={393} size={1.05}><Cuckoo is_flapping={true}/></At>
+    <At x={414} y={486} size={0.95} faces_left={true} tilt={-16}><Warbler/></At>
   }
 }
 

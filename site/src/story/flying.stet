@@ -16,7 +16,7 @@ const willow = Scene {
   },
   wait: Deed {
     action: "hold tight and beat your wings where you are",
-    outcome: "You row the air all day, with your father counting. At dusk you look down and find that the reed is a yard below your feet, and has been for some time.",
+    outcome: "You row the air all day, with your father counting. At dusk you are still gripping the reed, but it has stopped holding you up. You are holding it up, and have been for some time.",
   },
   quarrels: [
     Quarrel {
