@@ -1,5 +1,5 @@
 // That the pictures agree with the text. test/pictures.py measures the shapes in all of them.
-import test_tabs { BrowserTab, css }
+import test_tabs { BoundingBox, BrowserTab, css }
 import ./helpers { open_after }
 
 with test_tabs
@@ -28,4 +28,31 @@ test "told to hold tight on day 22, I end the day with my feet on the reed" {
   expect tab.count(css(".cuckoo .beating")) == 2
   feet = tab.bounding_box(css(".cuckoo .legs"))
   expect feet.overlaps(tab.bounding_box(css(".figures .stem")))
+}
+
+fn is_inside(inner: BoundingBox, outer: BoundingBox) -> Bool {
+  outer.x <= inner.x
+    and inner.x + inner.width <= outer.x + outer.width
+    and outer.y <= inner.y
+    and inner.y + inner.height <= outer.y + outer.height
+}
+
+test "Pip is in the willow on day 22, near me on day 44 and asleep on day 63" {
+  set_time_limit(120s)
+  (day, letters) = each((22, "wwwww"), (44, "wwwwwwww"), (63, "wwwwwwwwww"))
+  (width, height) = each((1280, 800), (390, 800))
+  tab = open_after(letters)
+  tab.resize(width, height)
+  for is_decided in [false, true] {
+    if is_decided { tab.press("2") }
+    expect tab.count(css(".pip")) == 1
+    pip = tab.bounding_box(css(".pip"))
+    expect is_inside(pip, tab.bounding_box(css(".plate"))) and pip.width > 30.0
+    expect tab.count(css(".pip .eyelid")) == if day == 63 { 1 } else { 0 }
+    if day == 22 { expect is_inside(pip, tab.bounding_box(css(".fronds"))) }
+    if day == 44 {
+      me = tab.bounding_box(css(".cuckoo:not(.elder *)"))
+      expect pip.overlaps(BoundingBox { ..me, width: me.width + pip.width })
+    }
+  }
 }
