@@ -4,6 +4,7 @@ import itertools
 
 from support.page import open_page
 
+LAPTOP, PHONE = (1280, 800), (390, 800)
 DAYS = [1, 4, 8, 12, 17, 22, 29, 37, 44, 52, 63, 76, 88]
 
 # The deeds that end in the air. On day 88, waiting is only until first light.
@@ -61,6 +62,26 @@ def check_footing(page, is_flight):
     assert is_settled != is_flight, f"The reader should{'' if is_flight else ' not'} be in the air."
 
 
+def check_pip(page, day, was_kept):
+    """Pip can be seen whenever the page speaks of her, and never if her egg was thrown out."""
+    drawn = measure(page, 'all(".pip").length')
+    assert drawn <= was_kept, "There is one Pip too many."
+
+    # On day 88 it's only someone who sneezes like her.
+    if day == 88 or "Pip" not in page.texts(".passage")[0]:
+        return
+    assert drawn, "The text has Pip, but the picture doesn't."
+    for window in [PHONE, LAPTOP]:
+        page.resize(*window)
+        shown = measure(page, """all(".pip").map(pip => {
+          const points = painted(pip, grid(pip))
+          return points.filter(({ x, y }) => pip.contains(document.elementFromPoint(x, y))).length / points.length
+        })[0]""")
+
+        # Up to day 17 she's partly down in the nest.
+        assert shown > (0.25 if day <= 17 else 0.95), f"Only {shown:.0%} of Pip shows at {window}."
+
+
 def every_picture():
     """The picks so far, and whether it's their outcome, with each choice over the egg and the crow."""
     pictures = set()
@@ -72,7 +93,7 @@ def every_picture():
 
 with open_page() as page:
     page.call("Emulation.setEmulatedMedia", features=[{"name": "prefers-reduced-motion", "value": "reduce"}])
-    page.resize(1280, 800)
+    page.resize(*LAPTOP)
     faults = []
     for letters, is_outcome in every_picture():
         page.open_after(letters, is_lingering=is_outcome)
@@ -80,6 +101,7 @@ with open_page() as page:
         try:
             check_heads(page)
             check_footing(page, is_flight=is_outcome and (day, letters[-1]) in FLIGHTS)
+            check_pip(page, day, was_kept=letters.startswith("w"))
         except AssertionError as fault:
             faults.append(f"Day {day}, after {letters}: {fault}")
     assert not faults, "\n".join(faults)
