@@ -46,6 +46,7 @@
 
 .figures { animation: arrive 0.7s both }
 .warbler { --back: #9a6c3c; --wing: #74502b; --breast: #f4e4c2; --legs: #5a4028 }
+.fledged { --back: #c06a28; --wing: #8a4619 }
 .cuckoo { --back: #76818f; --wing: #4d5766; --breast: #f4f1e8; --legs: #e2b33c }
 .cuckoo.bare { --back: #b9858a; --wing: #9c6972 }
 .back { fill: var(--back) }

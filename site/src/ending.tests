@@ -55,6 +55,7 @@ test "the last choice can settle it for the warblers, though the reader guesses 
 
   // The ninth warbler is Pip.
   expect tab.count(css(".stage .elder")) == 0 and tab.count(css(".stage .warbler")) == 9
+  expect tab.count(css(".stage .pip")) == 1
 }
 
 test "the reprint has every suggestion word for word, tinted by its author" {

@@ -125,6 +125,27 @@ pub view Pip() {
   </g>
 }
 
+// Once she can fly, she's rounder and redder than her parents, and keeps her tufts and her red mouth.
+// Asleep, she goes on flying.
+pub view FledgedPip(is_asleep: Bool = false) {
+  <g class="warbler pip fledged">
+    <path class="legs" d="M-4-10L-5 0h6M6-10L6 0h6"/>
+    <path class="tufts" d="M3-53l-6-8M9-55l-1-10M15-54l4-8"/>
+    <path class="wing" d="M-16-28L-44-30L-42-20L-16-16z"/>
+    <path class="back" d="M-22-24C-22-36-12-42-5-41C-3-60 24-60 24-40C28-22 18-7 1-7C-12-7-22-14-22-24z"/>
+    <path class="breast" d="M24-37C27-21 17-7 1-7C-3-7-6-8-9-9C4-14 11-24 12-35z"/>
+    if is_asleep {
+      <At x={-2} y={-28}><path class="wing beating" d="M7 2C8-12-4-28-24-32C-24-18-18-6-10 3z"/></At>
+      <path class="gape" d="M22-46L34-41L22-38z"/>
+      <path class="eyelid" d="M8-45q4 4 9 0"/>
+    } else {
+      <path class="wing" d="M4-32C-6-37-18-30-24-18C-10-15 5-20 4-32z"/>
+      <path class="gape" d="M21-43L37-50L28-42L37-36z"/>
+      <circle class="pupil" cx="14" cy="-45" r="2.6"/>
+    }
+  </g>
+}
+
 pub view Crow() {
   <g class="crow">
     <path d="M40-10C60-70 50-130 0-176C-4-120-10-60-6-10z"/>

@@ -1,6 +1,6 @@
 // The last picture: the reader over the sea, and the company that they keep.
 import ../rules/voices { Voice }
-import ./birds { FlyingCuckoo, FlyingWarbler, Warbler }
+import ./birds { FledgedPip, FlyingCuckoo, FlyingWarbler }
 import ./stage { At }
 
 // Each place is an x, a y and a size.
@@ -25,7 +25,7 @@ pub view Crossing(family: Voice?, has_pip: Bool) {
     }
     <At x={420} y={370} size={1.25} tilt={-6}>
       <FlyingCuckoo/>
-      if family == :reed and has_pip { <At x={-74} y={-6} size={0.6}><Warbler/></At> }
+      if family == :reed and has_pip { <At x={-74} y={-6} size={0.7}><FledgedPip/></At> }
     </At>
     if family is none { <Mist/> }
   </g>

@@ -1,6 +1,6 @@
 // The last chapter's pictures.
 import ../rules/scene { Stance }
-import ./birds { Cuckoo, Face, FlyingCuckoo, FlyingWarbler, Warbler }
+import ./birds { Cuckoo, Face, FledgedPip, FlyingCuckoo, FlyingWarbler, Warbler }
 import ./stage { At }
 import ./trees { BentReed, Bough }
 
@@ -19,8 +19,9 @@ pub view LastBeakful(pick: Stance?) {
   }
 }
 
-pub view Sleepless(pick: Stance?) {
+pub view Sleepless(pick: Stance?, has_pip: Bool) {
   <At x={420} y={520} faces_left={true}><BentReed/></At>
+  if has_pip { <At x={326} y={528} faces_left={true}><FledgedPip is_asleep={true}/></At> }
   if pick == :dare {
     <At x={490} y={290} tilt={-20}><FlyingCuckoo/></At>
   } else {

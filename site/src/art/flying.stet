@@ -1,12 +1,13 @@
 // The second chapter's pictures.
 import ../rules/scene { Stance }
-import ./birds { Cuckoo, Face, FlyingCuckoo, FlyingWarbler, Warbler }
+import ./birds { Cuckoo, Face, FledgedPip, FlyingCuckoo, FlyingWarbler, Warbler }
 import ./marsh { Bank }
 import ./stage { At }
 import ./trees { BentReed, Bough, DeadAlder, HauledReed, Willow }
 
-pub view FirstFlight(pick: Stance?) {
+pub view FirstFlight(pick: Stance?, has_pip: Bool) {
   <At x={580} y={552} size={0.9}><Willow/></At>
+  if has_pip { <At x={566} y={408} faces_left={true}><FledgedPip/></At> }
   if pick == :wait { <At x={310} y={390}><HauledReed/></At> } else { <At x={290} y={470}><BentReed/></At> }
   if pick is none {
     <At x={280} y={470} size={1.05}><Cuckoo/></At>
@@ -101,16 +102,17 @@ pub view Mob(pick: Stance?) {
   }
 }
 
-pub view GreyBird(pick: Stance?) {
+pub view GreyBird(pick: Stance?, has_pip: Bool) {
   <At x={610} y={640}><DeadAlder/></At>
   <Bank/>
   if pick == :wait {
     <At x={300} y={200} size={0.5} faces_left={true}><g class="elder"><FlyingCuckoo/></g></At>
-    <At x={390} y={622} size={0.9} faces_left={true}><Warbler/></At>
+    <At x={432} y={642} size={0.9} faces_left={true}><Warbler/></At>
   } else {
     <At x={544} y={308} faces_left={true}><g class="elder"><Cuckoo/></g></At>
   }
   <At x={290} y={600}><BentReed/></At>
+  if has_pip { <At x={352} y={604} size={0.9} tilt={-10}><FledgedPip/></At> }
   if pick == :dare {
     <At x={336} y={312} size={0.82}><Cuckoo/></At>
   } else {

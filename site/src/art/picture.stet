@@ -76,12 +76,12 @@ view Figures(episode: Episode, pick: Stance?, has_pip: Bool) {
       :crow => <hunger.CrowRaid pick={pick} has_pip={has_pip}/>
       :rain => <hunger.Flood pick={pick} has_pip={has_pip}/>
       :broken_nest => <hunger.BrokenNest pick={pick} has_pip={has_pip}/>
-      :willow => <flying.FirstFlight pick={pick}/>
+      :willow => <flying.FirstFlight pick={pick} has_pip={has_pip}/>
       :caterpillar => <flying.Forbidden pick={pick}/>
       :mob => <flying.Mob pick={pick}/>
-      :grey_bird => <flying.GreyBird pick={pick}/>
+      :grey_bird => <flying.GreyBird pick={pick} has_pip={has_pip}/>
       :last_beakful => <departure.LastBeakful pick={pick}/>
-      :stars => <departure.Sleepless pick={pick}/>
+      :stars => <departure.Sleepless pick={pick} has_pip={has_pip}/>
       :north_wind => <departure.NorthWind pick={pick}/>
       :sea => <departure.LandsEnd pick={pick}/>
     }
