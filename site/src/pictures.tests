@@ -56,3 +56,20 @@ test "Pip is in the willow on day 22, near me on day 44 and asleep on day 63" {
     }
   }
 }
+
+// How long the one parent in an outcome's picture is, from head to tail.
+fn parents_length(letters: Str) -> F64 {
+  open_outcome(letters).bounding_box(css(".warbler:not(.pip) .back")).width
+}
+
+test "if I lay flat on day 8, my mother is short of a tail on days 29, 37 and 52" {
+  set_time_limit(120s)
+  since = each("wwww", "wwwww", "wwwwwww")
+  expect parents_length("www{since}") < 0.8 * parents_length("wwd{since}")
+}
+
+test "my father keeps his on days 17, 22 and 44" {
+  set_time_limit(120s)
+  since = each("ww", "www", "wwwwww")
+  expect parents_length("www{since}") == parents_length("wwd{since}")
+}
