@@ -10,6 +10,9 @@ DAYS = [1, 4, 8, 12, 17, 22, 29, 37, 44, 52, 63, 76, 88]
 # The deeds that end in the air. On day 88, waiting is only until first light.
 FLIGHTS = [(22, "d"), (37, "d"), (52, "d"), (63, "d"), (76, "d"), (88, "d"), (88, "w")]
 
+# The days whose text has each grown warbler.
+WARBLERS = {"mother": [1, 4, 8, 12, 29, 37, 52], "father": [4, 17, 22, 44], "stranger": [88]}
+
 # Each measure is given these. A part is a shape, or a group of them.
 TOOLS = """
   const all = selector => [...document.querySelectorAll(`.figures ${selector}`)]
@@ -82,6 +85,19 @@ def check_pip(page, day, was_kept):
         assert shown > (0.25 if day <= 17 else 0.95), f"Only {shown:.0%} of Pip shows at {window}."
 
 
+def check_tails(page, day, lay_flat):
+    """Each warbler is one that the day's text has, and none loses a tail but the mother, to the crow."""
+    # A warbler's reach is how far it goes back from its feet, or from its middle if it's flying.
+    warblers = measure(page, """all(".warbler:not(.pip, .tits *)").map(bird =>
+      [bird.classList[1] ?? "stranger", -bird.getBBox().x])""")
+    for who, reach in warblers:
+        assert day in WARBLERS[who], f"The text has no {who}."
+        if who == "mother" and lay_flat:
+            assert reach < 42, "The mother's tail should be short."
+        else:
+            assert reach > 60, f"The {who}'s tail should be whole."
+
+
 def every_picture():
     """The picks so far, and whether it's their outcome, with each choice over the egg and the crow."""
     pictures = set()
@@ -102,6 +118,7 @@ with open_page() as page:
             check_heads(page)
             check_footing(page, is_flight=is_outcome and (day, letters[-1]) in FLIGHTS)
             check_pip(page, day, was_kept=letters.startswith("w"))
+            check_tails(page, day, lay_flat=letters[2:3] == "w")
         except AssertionError as fault:
             faults.append(f"Day {day}, after {letters}: {fault}")
     assert not faults, "\n".join(faults)

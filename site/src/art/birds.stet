@@ -1,8 +1,11 @@
 // The birds. A perched one has its feet at the origin, and a flying one its middle.
 import ./stage { At }
 
-pub view Warbler(has_food: Bool = false) {
-  <g class="warbler">
+// Every picture has to say which grown warbler it means.
+pub type Who = mother | father | stranger
+
+pub view Warbler(who: Who, has_food: Bool = false) {
+  <g class="warbler" class.mother={who is :mother} class.father={who is :father}>
     <path class="legs" d="M4-16L2 0h8M14-18L14 0h8"/>
     <path
       class="back"
@@ -20,8 +23,8 @@ pub view Warbler(has_food: Bool = false) {
   </g>
 }
 
-pub view FlyingWarbler() {
-  <g class="warbler">
+pub view FlyingWarbler(who: Who) {
+  <g class="warbler" class.mother={who is :mother} class.father={who is :father}>
     <path class="far-wing beating" d="M16-4C30-26 26-48 12-60C0-44-8-24-6-4z"/>
     <path
       class="back"
@@ -125,17 +128,22 @@ pub view Pip() {
   </g>
 }
 
-// Once she can fly, she's rounder and redder than her parents, and keeps her tufts and her red mouth.
-// Asleep, she goes on flying.
+// Once she can fly, she's rounder and redder than her parents, and keeps her tufts and her red
+// mouth. Asleep, she goes on flying.
 pub view FledgedPip(is_asleep: Bool = false) {
   <g class="warbler pip fledged">
     <path class="legs" d="M-4-10L-5 0h6M6-10L6 0h6"/>
     <path class="tufts" d="M3-53l-6-8M9-55l-1-10M15-54l4-8"/>
     <path class="wing" d="M-16-28L-44-30L-42-20L-16-16z"/>
-    <path class="back" d="M-22-24C-22-36-12-42-5-41C-3-60 24-60 24-40C28-22 18-7 1-7C-12-7-22-14-22-24z"/>
+    <path
+      class="back"
+      d="M-22-24C-22-36-12-42-5-41C-3-60 24-60 24-40C28-22 18-7 1-7C-12-7-22-14-22-24z"
+    />
     <path class="breast" d="M24-37C27-21 17-7 1-7C-3-7-6-8-9-9C4-14 11-24 12-35z"/>
     if is_asleep {
-      <At x={-2} y={-28}><path class="wing beating" d="M7 2C8-12-4-28-24-32C-24-18-18-6-10 3z"/></At>
+      <At x={-2} y={-28}>
+        <path class="wing beating" d="M7 2C8-12-4-28-24-32C-24-18-18-6-10 3z"/>
+      </At>
       <path class="gape" d="M22-46L34-41L22-38z"/>
       <path class="eyelid" d="M8-45q4 4 9 0"/>
     } else {

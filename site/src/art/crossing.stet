@@ -20,7 +20,7 @@ pub view Crossing(family: Voice?, has_pip: Bool) {
     }
     if family == :reed {
       for i, (x, y, size) in warbler_places key i {
-        <At x={x} y={y} size={size} tilt={-6}><FlyingWarbler/></At>
+        <At x={x} y={y} size={size} tilt={-6}><FlyingWarbler who={:stranger}/></At>
       }
     }
     <At x={420} y={370} size={1.25} tilt={-6}>

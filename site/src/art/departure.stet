@@ -8,20 +8,22 @@ pub view LastBeakful(pick: Stance?) {
   <At x={380} y={540}><Bough/></At>
   if pick == :dare {
     <At x={540} y={250} size={0.7} tilt={-14}><FlyingCuckoo/></At>
-    <At x={350} y={538} size={1.4} tilt={-10}><Warbler has_food={true}/></At>
+    <At x={350} y={538} size={1.4} tilt={-10}><Warbler who={:mother} has_food={true}/></At>
   } else {
     <At x={390} y={538} size={1.7}>
       <Cuckoo face={if pick is none { Face.watchful } else { :gaping }}/>
     </At>
     <At x={400} y={376} size={1.25} tilt={if pick is none { -6 } else { 10 }}>
-      <Warbler has_food={true}/>
+      <Warbler who={:mother} has_food={true}/>
     </At>
   }
 }
 
 pub view Sleepless(pick: Stance?, has_pip: Bool) {
   <At x={420} y={520} faces_left={true}><BentReed/></At>
-  if has_pip { <At x={326} y={528} faces_left={true}><FledgedPip is_asleep={true}/></At> }
+  if has_pip {
+    <At x={326} y={528} faces_left={true}><FledgedPip is_asleep={true}/></At>
+  }
   if pick == :dare {
     <At x={490} y={290} tilt={-20}><FlyingCuckoo/></At>
   } else {
@@ -68,13 +70,13 @@ pub view LandsEnd(pick: Stance?) {
   />
   if pick is none {
     <At x={304} y={456} size={0.9}><Cuckoo/></At>
-    <At x={140} y={404} size={0.7}><Warbler/></At>
+    <At x={140} y={404} size={0.7}><Warbler who={:stranger}/></At>
   } else {
     <At x={510} y={310} size={0.9} tilt={-8}><FlyingCuckoo/></At>
     <g class="far-off">
-      <At x={640} y={200} size={0.3}><FlyingWarbler/></At>
+      <At x={640} y={200} size={0.3}><FlyingWarbler who={:stranger}/></At>
       <At x={600} y={420} size={0.25}><FlyingCuckoo/></At>
-      <At x={660} y={370} size={0.25}><FlyingWarbler/></At>
+      <At x={660} y={370} size={0.25}><FlyingWarbler who={:stranger}/></At>
     </g>
   }
 }

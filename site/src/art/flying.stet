@@ -7,17 +7,23 @@ import ./trees { BentReed, Bough, DeadAlder, HauledReed, Willow }
 
 pub view FirstFlight(pick: Stance?, has_pip: Bool) {
   <At x={580} y={552} size={0.9}><Willow/></At>
-  if has_pip { <At x={566} y={408} faces_left={true}><FledgedPip/></At> }
-  if pick == :wait { <At x={310} y={390}><HauledReed/></At> } else { <At x={290} y={470}><BentReed/></At> }
+  if has_pip {
+    <At x={566} y={408} faces_left={true}><FledgedPip/></At>
+  }
+  if pick == :wait {
+    <At x={310} y={390}><HauledReed/></At>
+  } else {
+    <At x={290} y={470}><BentReed/></At>
+  }
   if pick is none {
     <At x={280} y={470} size={1.05}><Cuckoo/></At>
-    <At x={430} y={250} size={0.9} tilt={-10}><FlyingWarbler/></At>
+    <At x={430} y={250} size={0.9} tilt={-10}><FlyingWarbler who={:father}/></At>
   } else if pick == :dare {
     <At x={430} y={260} size={0.95} tilt={8}><FlyingCuckoo/></At>
-    <At x={220} y={340} size={0.8} tilt={-10}><FlyingWarbler/></At>
+    <At x={220} y={340} size={0.8} tilt={-10}><FlyingWarbler who={:father}/></At>
   } else {
     <At x={296} y={393} size={1.05}><Cuckoo is_flapping={true}/></At>
-    <At x={414} y={486} size={0.95} faces_left={true} tilt={-16}><Warbler/></At>
+    <At x={414} y={486} size={0.95} faces_left={true} tilt={-16}><Warbler who={:father}/></At>
   }
 }
 
@@ -29,13 +35,13 @@ pub view Forbidden(pick: Stance?) {
   if pick == :dare {
     <At x={500} y={430} size={0.7} tilt={70}><Caterpillar/></At>
     <At x={400} y={560} size={1.05}><Cuckoo/></At>
-    <At x={330} y={378} size={1.1} tilt={20}><Warbler/></At>
+    <At x={330} y={378} size={1.1} tilt={20}><Warbler who={:mother}/></At>
   } else {
     <At x={310} y={380} size={1.2} tilt={if pick is none { 14 } else { 0 }}>
       <Cuckoo face={if pick is none { Face.watchful } else { :gaping }}/>
     </At>
     <At x={530} y={350} size={1.1} faces_left={true} tilt={-18}>
-      <Warbler has_food={pick == :wait}/>
+      <Warbler who={:mother} has_food={pick == :wait}/>
     </At>
   }
 }
@@ -92,11 +98,13 @@ pub view Mob(pick: Stance?) {
     </At>
   }
   if pick == :wait {
-    <At x={374} y={372} tilt={12}><Warbler has_food={true}/></At>
+    <At x={374} y={372} tilt={12}><Warbler who={:mother} has_food={true}/></At>
   } else {
     <g class="tits">
       for i, (x, y, faces_left) in places key i {
-        <At x={x} y={y} size={0.75} tilt={20} faces_left={faces_left}><FlyingWarbler/></At>
+        <At x={x} y={y} size={0.75} tilt={20} faces_left={faces_left}>
+          <FlyingWarbler who={:stranger}/>
+        </At>
       }
     </g>
   }
@@ -107,12 +115,14 @@ pub view GreyBird(pick: Stance?, has_pip: Bool) {
   <Bank/>
   if pick == :wait {
     <At x={300} y={200} size={0.5} faces_left={true}><g class="elder"><FlyingCuckoo/></g></At>
-    <At x={432} y={642} size={0.9} faces_left={true}><Warbler/></At>
+    <At x={432} y={642} size={0.9} faces_left={true}><Warbler who={:father}/></At>
   } else {
     <At x={544} y={308} faces_left={true}><g class="elder"><Cuckoo/></g></At>
   }
   <At x={290} y={600}><BentReed/></At>
-  if has_pip { <At x={352} y={604} size={0.9} tilt={-10}><FledgedPip/></At> }
+  if has_pip {
+    <At x={352} y={604} size={0.9} tilt={-10}><FledgedPip/></At>
+  }
   if pick == :dare {
     <At x={336} y={312} size={0.82}><Cuckoo/></At>
   } else {

@@ -19,7 +19,9 @@ pub view OtherEgg(pick: Stance?) {
         <ellipse cx="580" cy="660" rx={ring * 26} ry={ring * 6}/>
       }
     </g>
-    <At x={520} y={466} size={1.3} tilt={16} faces_left={true}><Warbler has_food={true}/></At>
+    <At x={520} y={466} size={1.3} tilt={16} faces_left={true}>
+      <Warbler who={:mother} has_food={true}/>
+    </At>
   }
 }
 
@@ -31,10 +33,12 @@ pub view RedMouth(pick: Stance?, has_pip: Bool) {
     </At>
   </Nest>
   if pick == :wait {
-    <At x={526} y={468} size={1.3} faces_left={true} tilt={-20}><Warbler/></At>
+    <At x={526} y={468} size={1.3} faces_left={true} tilt={-20}><Warbler who={:mother}/></At>
   } else {
-    <At x={542} y={390} size={1.3} tilt={24} faces_left={true}><Warbler has_food={true}/></At>
-    <At x={250} y={230} size={1.1} tilt={14}><FlyingWarbler/></At>
+    <At x={542} y={390} size={1.3} tilt={24} faces_left={true}>
+      <Warbler who={:mother} has_food={true}/>
+    </At>
+    <At x={250} y={230} size={1.1} tilt={14}><FlyingWarbler who={:father}/></At>
   }
   if pick == :dare {
     <path class="cries" d="M452 270l-4-34M486 268l14-32M420 280l-18-28"/>
@@ -50,13 +54,13 @@ pub view CrowRaid(pick: Stance?, has_pip: Bool) {
   </Nest>
   if pick is none {
     <At x={590} y={250} size={1.1} tilt={22} faces_left={true}><Crow/></At>
-    <At x={330} y={230} size={1.15} tilt={20}><FlyingWarbler/></At>
+    <At x={330} y={230} size={1.15} tilt={20}><FlyingWarbler who={:mother}/></At>
   } else {
     <At x={560} y={220} size={0.4} tilt={-14}><Crow/></At>
     if pick == :wait {
-      <At x={660} y={180} size={0.4}><FlyingWarbler/></At>
+      <At x={660} y={180} size={0.4}><FlyingWarbler who={:mother}/></At>
     } else {
-      <At x={256} y={400} size={1.3} tilt={-12}><Warbler/></At>
+      <At x={256} y={400} size={1.3} tilt={-12}><Warbler who={:mother}/></At>
     }
   }
 }
@@ -75,7 +79,7 @@ pub view Flood(pick: Stance?, has_pip: Bool) {
     </At>
     if has_pip { <At x={340} y={492} size={1.25}><Pip/></At> }
   </Nest>
-  <At x={254} y={396} size={1.25}><Warbler/></At>
+  <At x={254} y={396} size={1.25}><Warbler who={:mother}/></At>
   if pick != :wait { <Rain/> }
 }
 
@@ -114,7 +118,7 @@ pub view BrokenNest(pick: Stance?, has_pip: Bool) {
     </g>
     <At x={500} y={362} size={1.25} faces_left={true}><Cuckoo/></At>
   } else {
-    <At x={270} y={620} size={1.2} tilt={-24}><Warbler/></At>
+    <At x={270} y={620} size={1.2} tilt={-24}><Warbler who={:father}/></At>
     <path class="silk" d="M305 536C340 580 380 520 410 570S460 540 490 556"/>
   }
 }

@@ -53,7 +53,10 @@ pub view BentReed() {
 // The same reed, pulled up to a peak at its origin.
 pub view HauledReed() {
   <g class="reeds middle">
-    <path class="stem" d="M-190 520C-180 300-90 110-20 8Q0-4 26 4C50 40 56 88 96 96S140 110 156 140"/>
+    <path
+      class="stem"
+      d="M-190 520C-180 300-90 110-20 8Q0-4 26 4C50 40 56 88 96 96S140 110 156 140"
+    />
     <path d="M-124 206C-164 156-204 146-244 160C-200 160-164 180-130 222zM-158 310C-116 260-76 256-36 270C-80 270-122 288-162 324z"/>
     <At x={152} y={136} tilt={120}><Plume/></At>
   </g>

@@ -81,7 +81,9 @@ const north_wind = Scene {
   day: 76,
   title: "The north wind",
   telling: "The reeds have gone to gold and smoke. This evening the wind swings round behind you, cold and clean, like a door left open. The elder is still heavy with berries, and the berries with flies.",
-  echoes: [Echo { of: :grey_bird, after: :dare, text: "The grey bird said nothing about when to go." }],
+  echoes: [
+    Echo { of: :grey_bird, after: :dare, text: "The grey bird said nothing about when to go." },
+  ],
   dare: Deed {
     action: "leave tonight, on the wind",
     outcome: "There is no ceremony. One moment you are holding a reed, and then it is swaying by itself. Fields go under you all night, and the dark is full of small wings.",
