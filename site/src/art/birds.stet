@@ -1,15 +1,23 @@
 // The birds. A perched one has its feet at the origin, and a flying one its middle.
 import ./stage { At }
 
-// Every picture has to say which grown warbler it means.
-pub type Who = mother | father | stranger
+pub type Tail = whole | short
+
+// Every picture has to say which grown warbler it means, and what's left of the mother's tail.
+pub type Who = mother(Tail) | father | stranger
 
 pub view Warbler(who: Who, has_food: Bool = false) {
-  <g class="warbler" class.mother={who is :mother} class.father={who is :father}>
+  tail = if who is :mother(:short) {
+    "L-37-28L-31-23L-36-15L-28-18L-29-10"
+  } else {
+    "L-62-12L-56-3"
+  }
+
+  <g class="warbler" class.mother={who is :mother(_)} class.father={who is :father}>
     <path class="legs" d="M4-16L2 0h8M14-18L14 0h8"/>
     <path
       class="back"
-      d="M37-57C32-70 14-71 7-60C1-52-14-46-26-31L-62-12L-56-3L-22-16C-4-6 26-14 32-38C34-44 36-48 37-51z"
+      d="M37-57C32-70 14-71 7-60C1-52-14-46-26-31{tail}L-22-16C-4-6 26-14 32-38C34-44 36-48 37-51z"
     />
     <path
       class="breast"
@@ -24,11 +32,13 @@ pub view Warbler(who: Who, has_food: Bool = false) {
 }
 
 pub view FlyingWarbler(who: Who) {
-  <g class="warbler" class.mother={who is :mother} class.father={who is :father}>
+  tail = if who is :mother(:short) { "L-36-6L-31 0L-37 3L-31 5L-35 11" } else { "L-62-6L-60 8" }
+
+  <g class="warbler" class.mother={who is :mother(_)} class.father={who is :father}>
     <path class="far-wing beating" d="M16-4C30-26 26-48 12-60C0-44-8-24-6-4z"/>
     <path
       class="back"
-      d="M42-6C36-20 18-18 12-10C0-10-14-8-26-3L-62-6L-60 8L-26 8C-8 24 24 22 34 6L42 0z"
+      d="M42-6C36-20 18-18 12-10C0-10-14-8-26-3{tail}L-26 8C-8 24 24 22 34 6L42 0z"
     />
     <path class="breast" d="M42-1L34 6C24 22-8 24-26 8C-4 10 14 6 24-1z"/>
     <path class="wing beating" d="M12 0C16-26-2-50-28-58C-30-36-24-16-14 0z"/>

@@ -1,20 +1,22 @@
 // The last chapter's pictures.
 import ../rules/scene { Stance }
-import ./birds { Cuckoo, Face, FledgedPip, FlyingCuckoo, FlyingWarbler, Warbler }
+import ./birds { Cuckoo, Face, FledgedPip, FlyingCuckoo, FlyingWarbler, Tail, Warbler }
 import ./stage { At }
 import ./trees { BentReed, Bough }
 
-pub view LastBeakful(pick: Stance?) {
+pub view LastBeakful(pick: Stance?, mothers_tail: Tail) {
   <At x={380} y={540}><Bough/></At>
   if pick == :dare {
     <At x={540} y={250} size={0.7} tilt={-14}><FlyingCuckoo/></At>
-    <At x={350} y={538} size={1.4} tilt={-10}><Warbler who={:mother} has_food={true}/></At>
+    <At x={350} y={538} size={1.4} tilt={-10}>
+      <Warbler who={:mother(mothers_tail)} has_food={true}/>
+    </At>
   } else {
     <At x={390} y={538} size={1.7}>
       <Cuckoo face={if pick is none { Face.watchful } else { :gaping }}/>
     </At>
     <At x={400} y={376} size={1.25} tilt={if pick is none { -6 } else { 10 }}>
-      <Warbler who={:mother} has_food={true}/>
+      <Warbler who={:mother(mothers_tail)} has_food={true}/>
     </At>
   }
 }

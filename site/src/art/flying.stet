@@ -1,6 +1,6 @@
 // The second chapter's pictures.
 import ../rules/scene { Stance }
-import ./birds { Cuckoo, Face, FledgedPip, FlyingCuckoo, FlyingWarbler, Warbler }
+import ./birds { Cuckoo, Face, FledgedPip, FlyingCuckoo, FlyingWarbler, Tail, Warbler }
 import ./marsh { Bank }
 import ./stage { At }
 import ./trees { BentReed, Bough, DeadAlder, HauledReed, Willow }
@@ -27,7 +27,7 @@ pub view FirstFlight(pick: Stance?, has_pip: Bool) {
   }
 }
 
-pub view Forbidden(pick: Stance?) {
+pub view Forbidden(pick: Stance?, mothers_tail: Tail) {
   <Bank/>
   <Ragwort/>
   if pick != :dare { <At x={560} y={488} tilt={-8}><Caterpillar/></At> }
@@ -35,13 +35,13 @@ pub view Forbidden(pick: Stance?) {
   if pick == :dare {
     <At x={500} y={430} size={0.7} tilt={70}><Caterpillar/></At>
     <At x={400} y={560} size={1.05}><Cuckoo/></At>
-    <At x={330} y={378} size={1.1} tilt={20}><Warbler who={:mother}/></At>
+    <At x={330} y={378} size={1.1} tilt={20}><Warbler who={:mother(mothers_tail)}/></At>
   } else {
     <At x={310} y={380} size={1.2} tilt={if pick is none { 14 } else { 0 }}>
       <Cuckoo face={if pick is none { Face.watchful } else { :gaping }}/>
     </At>
     <At x={530} y={350} size={1.1} faces_left={true} tilt={-18}>
-      <Warbler who={:mother} has_food={pick == :wait}/>
+      <Warbler who={:mother(mothers_tail)} has_food={pick == :wait}/>
     </At>
   }
 }
@@ -85,7 +85,7 @@ const parted_mob = [
   (200, 390, false),
 ]
 
-pub view Mob(pick: Stance?) {
+pub view Mob(pick: Stance?, mothers_tail: Tail) {
   places = if pick == :dare { parted_mob } else { mob }
 
   <At x={400} y={470}><BentReed/></At>
@@ -98,7 +98,7 @@ pub view Mob(pick: Stance?) {
     </At>
   }
   if pick == :wait {
-    <At x={374} y={372} tilt={12}><Warbler who={:mother} has_food={true}/></At>
+    <At x={374} y={372} tilt={12}><Warbler who={:mother(mothers_tail)} has_food={true}/></At>
   } else {
     <g class="tits">
       for i, (x, y, faces_left) in places key i {

@@ -1,6 +1,6 @@
 // The first chapter's pictures. Each shows the question while `pick` is none, and then the outcome.
 import ../rules/scene { Stance }
-import ./birds { Crow, Cuckoo, Face, FlyingWarbler, Nestling, Pip, Warbler }
+import ./birds { Crow, Cuckoo, Face, FlyingWarbler, Nestling, Pip, Tail, Warbler }
 import ./marsh { Reed }
 import ./nest { Egg, Nest }
 import ./stage { At }
@@ -20,7 +20,7 @@ pub view OtherEgg(pick: Stance?) {
       }
     </g>
     <At x={520} y={466} size={1.3} tilt={16} faces_left={true}>
-      <Warbler who={:mother} has_food={true}/>
+      <Warbler who={:mother(:whole)} has_food={true}/>
     </At>
   }
 }
@@ -33,10 +33,12 @@ pub view RedMouth(pick: Stance?, has_pip: Bool) {
     </At>
   </Nest>
   if pick == :wait {
-    <At x={526} y={468} size={1.3} faces_left={true} tilt={-20}><Warbler who={:mother}/></At>
+    <At x={526} y={468} size={1.3} faces_left={true} tilt={-20}>
+      <Warbler who={:mother(:whole)}/>
+    </At>
   } else {
     <At x={542} y={390} size={1.3} tilt={24} faces_left={true}>
-      <Warbler who={:mother} has_food={true}/>
+      <Warbler who={:mother(:whole)} has_food={true}/>
     </At>
     <At x={250} y={230} size={1.1} tilt={14}><FlyingWarbler who={:father}/></At>
   }
@@ -45,7 +47,7 @@ pub view RedMouth(pick: Stance?, has_pip: Bool) {
   }
 }
 
-pub view CrowRaid(pick: Stance?, has_pip: Bool) {
+pub view CrowRaid(pick: Stance?, has_pip: Bool, mothers_tail: Tail) {
   <Nest>
     if has_pip { <At x={306} y={490} size={1.1}><Pip/></At> }
     <At x={396} y={if pick == :wait { 556 } else { 498 }} size={1.25}>
@@ -54,18 +56,18 @@ pub view CrowRaid(pick: Stance?, has_pip: Bool) {
   </Nest>
   if pick is none {
     <At x={590} y={250} size={1.1} tilt={22} faces_left={true}><Crow/></At>
-    <At x={330} y={230} size={1.15} tilt={20}><FlyingWarbler who={:mother}/></At>
+    <At x={330} y={230} size={1.15} tilt={20}><FlyingWarbler who={:mother(mothers_tail)}/></At>
   } else {
     <At x={560} y={220} size={0.4} tilt={-14}><Crow/></At>
     if pick == :wait {
-      <At x={660} y={180} size={0.4}><FlyingWarbler who={:mother}/></At>
+      <At x={660} y={180} size={0.4}><FlyingWarbler who={:mother(mothers_tail)}/></At>
     } else {
-      <At x={256} y={400} size={1.3} tilt={-12}><Warbler who={:mother}/></At>
+      <At x={256} y={400} size={1.3} tilt={-12}><Warbler who={:mother(mothers_tail)}/></At>
     }
   }
 }
 
-pub view Flood(pick: Stance?, has_pip: Bool) {
+pub view Flood(pick: Stance?, has_pip: Bool, mothers_tail: Tail) {
   <g class="reeds middle"><Reed x={626} y={820} height={560} lean={10}/></g>
   if pick != :dare { <At x={626} y={420} tilt={-90}><Snail/></At> }
   <Nest>
@@ -79,7 +81,7 @@ pub view Flood(pick: Stance?, has_pip: Bool) {
     </At>
     if has_pip { <At x={340} y={492} size={1.25}><Pip/></At> }
   </Nest>
-  <At x={254} y={396} size={1.25}><Warbler who={:mother}/></At>
+  <At x={254} y={396} size={1.25}><Warbler who={:mother(mothers_tail)}/></At>
   if pick != :wait { <Rain/> }
 }
 

@@ -2,6 +2,7 @@
 import ../rules/life { Life }
 import ../rules/scene { Episode, Scene, Stance }
 import ../rules/voices { Voice }
+import ./birds { Tail }
 import ./crossing { Crossing }
 import ./departure
 import ./flying
@@ -59,28 +60,34 @@ pub view DayPicture(life: Life, today: Scene) {
   pick = life.pick_in(today.episode)
   light = light_for(today.episode, pick)
   is_at_sea = today.episode == :sea
+  mothers_tail = if life.pick_in(:crow) == :wait { Tail.short } else { :whole }
 
   <Stage light={light} label="Illustration: {today.title}">
     <Sky light={light}/>
     if is_at_sea { <Sea/> } else { <Marsh/> }
-    <Figures episode={today.episode} pick={pick} has_pip={life.has_pip()}/>
+    <Figures
+      episode={today.episode}
+      pick={pick}
+      has_pip={life.has_pip()}
+      mothers_tail={mothers_tail}
+    />
     if not is_at_sea { <NearReeds/> }
   </Stage>
 }
 
-view Figures(episode: Episode, pick: Stance?, has_pip: Bool) {
+view Figures(episode: Episode, pick: Stance?, has_pip: Bool, mothers_tail: Tail) {
   <g class="figures" key={(episode, pick)}>
     match episode {
       :other_egg => <hunger.OtherEgg pick={pick}/>
       :red_mouth => <hunger.RedMouth pick={pick} has_pip={has_pip}/>
-      :crow => <hunger.CrowRaid pick={pick} has_pip={has_pip}/>
-      :rain => <hunger.Flood pick={pick} has_pip={has_pip}/>
+      :crow => <hunger.CrowRaid pick={pick} has_pip={has_pip} mothers_tail={mothers_tail}/>
+      :rain => <hunger.Flood pick={pick} has_pip={has_pip} mothers_tail={mothers_tail}/>
       :broken_nest => <hunger.BrokenNest pick={pick} has_pip={has_pip}/>
       :willow => <flying.FirstFlight pick={pick} has_pip={has_pip}/>
-      :caterpillar => <flying.Forbidden pick={pick}/>
-      :mob => <flying.Mob pick={pick}/>
+      :caterpillar => <flying.Forbidden pick={pick} mothers_tail={mothers_tail}/>
+      :mob => <flying.Mob pick={pick} mothers_tail={mothers_tail}/>
       :grey_bird => <flying.GreyBird pick={pick} has_pip={has_pip}/>
-      :last_beakful => <departure.LastBeakful pick={pick}/>
+      :last_beakful => <departure.LastBeakful pick={pick} mothers_tail={mothers_tail}/>
       :stars => <departure.Sleepless pick={pick} has_pip={has_pip}/>
       :north_wind => <departure.NorthWind pick={pick}/>
       :sea => <departure.LandsEnd pick={pick}/>
