@@ -129,3 +129,21 @@ test "a second life has a new seed, and its own guess" {
   play(tab, turncoat)
   expect heading(tab) == "Whose child have you been?"
 }
+
+test "on a laptop, both suggestions stay in sight beside the words taken" {
+  tab = open_after("wwwwwwwww")
+  tab.resize(1280, 800)
+  tab.set_reduced_motion(true)
+  tab.click("Words you took")
+  list = tab.bounding_box(css("dialog"))
+  suggestions = tab.bounding_boxes(css(".choice"))
+  expect suggestions.size == 2 and not suggestions.any(it => it.overlaps(list))
+  tab.press("1")
+  expect tab.count(css("dialog")) == 1 and tab.count(css(".progress .done")) == 9
+
+  // A click on one only closes the list.
+  tab.point_at(css("html"), suggestions[0].x + 20.0, suggestions[0].y + 20.0)
+  tab.pointer_down()
+  tab.pointer_up()
+  expect tab.count(css("dialog")) == 0 and tab.count(css(".progress .done")) == 9
+}
