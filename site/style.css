@@ -17,7 +17,7 @@
   --reed: light-dark(#11686c, #6fd0c8);
 }
 
-body { background: var(--paper); color: var(--ink) }
+body, dialog { background: var(--paper); color: var(--ink) }
 [tabindex="-1"]:focus { outline: none }
 
 /* Whatever is inside one of these takes that voice's color from --voice. */
@@ -78,6 +78,10 @@ body { background: var(--paper); color: var(--ink) }
   /* The text hangs from a fixed height, so that it doesn't jump when an outcome is added. */
   .leaf .passage { margin-top: max(0rem, 50dvh - 21rem) }
   .leaf .cover { margin-block: auto }
+
+  /* "Words you took" opens over the picture, so that the suggestions can be checked against it. */
+  .over-plate { max-width: 50vw }
+  .over-plate::backdrop { background: none; backdrop-filter: none }
 }
 
 .passage {

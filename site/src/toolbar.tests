@@ -142,7 +142,7 @@ test "on a laptop, both suggestions stay in sight beside the words taken" {
   expect tab.count(css("dialog")) == 1 and tab.count(css(".progress .done")) == 9
 
   // A click on one only closes the list.
-  tab.point_at(css("html"), suggestions[0].x + 20.0, suggestions[0].y + 20.0)
+  tab.point_at(css("dialog"), suggestions[0].x - list.x + 20.0, suggestions[0].y - list.y + 20.0)
   tab.pointer_down()
   tab.pointer_up()
   expect tab.count(css("dialog")) == 0 and tab.count(css(".progress .done")) == 9

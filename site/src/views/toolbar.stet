@@ -55,7 +55,7 @@ view Progress(done: Int) {
 view WordsTaken(life: Life, on.close) {
   words = persuaders(life.turns)
 
-  <dialog.Sheet side={:right} aria-labelledby="words-title" on.close={on.close()}>
+  <dialog.Sheet side={:left} class="over-plate" aria-labelledby="words-title" on.close={on.close()}>
     <div class="words-taken">
       <header>
         <h2 id="words-title">"Words you took"</h2>
