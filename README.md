@@ -109,7 +109,7 @@ text and the table of phrases as given.
 - That a button shows the deed that it takes, and that the four endings, the reprint, its chart, the
   figures and "Words you took" show what the rules worked out.
 - That nothing but the phrases gives an author away from the fourth choice until the ending.
-  test/hidden_authors.py makes the same picks in lives whose sides differ, sixteen in all. With the
+  test/hidden_authors.py makes the same picks in lives whose sides differ, 24 in all. With the
   phrases blanked, every screen's whole markup has to be the same, picture included. That leaves out
   the length, counts and order of "Words you took", which are proved above.
 - That Blood is painted red and Reed blue-green, on the cover, the signed days, the ending, the chart

@@ -12,8 +12,9 @@ from support.page import open_page
 
 SEEDS = range(1, 9)
 
-# Between them, these take both deeds of every day.
-PICKS = ["wwdwwwwdwwddd", "ddwddddwddwww"]
+# Between them, these take both deeds of every day, and reach every picture of Pip as a fledgling
+# and of the mother's short tail.
+PICKS = ["wwdwwwwdwwddd", "ddwddddwddwww", "wwwwwdwwdwwdd"]
 
 VOICES = pathlib.Path("site/src/rules/voices.stet").read_text(encoding="utf-8")
 PHRASES = re.findall(r'\| :(?:blood|reed) +\| :\w+ +\| "(.+)"', VOICES)
