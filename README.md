@@ -7,9 +7,11 @@ other's words. The ending tells you which family you fly with, and reprints your
 suggestion tinted by its true author and every borrowed phrase traced to the day that you took it.
 
 Click a suggestion to follow it, or press 1 or 2, and then Enter to go on. If a button has the focus,
-Enter presses that instead. "Words you took" lists all that a voice could have learned so far. The
-browser keeps your place, even if it crashes, and all of its tabs share one life. If another tab has
-moved on, a choice or a "Forget this life" isn't acted on, and the page catches up instead.
+Enter presses that instead. "Words you took" lists all that a voice could have learned so far. In a
+wide window it opens over the picture, so that you can check both suggestions against it.
+
+The browser keeps your place, even if it crashes, and all of its tabs share one life. If another tab
+has moved on, a choice or a "Forget this life" isn't acted on, and the page catches up instead.
 
     stet run --watch       # serves it at http://127.0.0.1:8080
     stet test
@@ -18,16 +20,6 @@ moved on, a choice or a "Forget this life" isn't acted on, and the page catches 
     stet release           # writes the site to site/dist
 
 It's written in Stet, whose pages are experimental. It has been tried only in Chromium.
-
-## Questions for the owner
-
-- **Should these loose ends in the story be tidied?** They're left as they were written.
-  - On day 76, "She said nothing about when to go" means the grey bird of day 44, but follows a
-    sentence about an elder bush.
-  - On day 22, "hold tight and beat your wings where you are" ends with you a yard above the reed.
-    That's taken here as a consequence of the deed, and not as a misstatement of it.
-  - The pictures give your mother a whole tail after the crow has had it, and leave Pip out on days
-    22, 44 and 63, where the text has her.
 
 ## How the voices work
 
@@ -49,6 +41,16 @@ Where the brief was silent, these were decided here.
 author, its deed and its three phrases, and so the life keeps its family. Only the seed, the picks and
 the guess are saved, so a release that wants other suggestions must give them to newly hatched lives
 only. Tellings, outcomes, motives and pictures may be edited freely.
+
+### The story agrees with itself
+
+- An outcome and its picture show the deed that you chose. Told to hold tight, you keep hold.
+- A sentence that recalls an earlier day makes it clear whom it means.
+- If you kept the other egg, Pip is pictured on each day that the text has her, before and after the
+  choice. If you threw it out, she never is.
+- If you lay flat on day 8, your mother's tail is short from that outcome on. Every other tail is
+  whole. The warbler of day 12 is your mother, and those of day 88 and the ending's flock are strangers.
+- No bird overlaps your head, unless it's feeding you.
 
 ### Proved
 
@@ -118,6 +120,12 @@ text and the table of phrases as given.
 - That saved lives keep their suggestions. site/src/saved_lives.tests has one life word for word, and a
   fingerprint of 8,192 more: one for each way to pick, each with its own seed. If it fails, the edit
   is at fault, so don't update its answers.
+- That the pictures agree with the story. test/pictures.py measures every day's, before and after
+  either choice: whether you're perched or flying, what touches your head, how much of Pip shows on a
+  laptop and a phone, and each warbler's tail.
+- That a sentence which recalls an earlier day opens with "he" or "she" only if the day has such a bird.
+- That "Words you took" neither covers nor dims a suggestion in four windows from 1280 by 800 up, and
+  that dialogs have the page's colors in light and dark mode (test/dialogs.py).
 - That sides differ between lives, and that every reader meets a disguise by the sixth choice.
 - Reloading, two tabs, a tab that has fallen behind, a damaged or full storage, double clicks, the
   keys and a small phone.
@@ -126,9 +134,9 @@ text and the table of phrases as given.
 - That a press moves the focus to what's new or else leaves it alone, and that tabbing never leaves
   it under the picture.
 
-Nothing checks that the prose is true to itself, as in whether an outcome describes its deed. Whether
-the pictures, dark mode and the print styles look good was checked only by eye, on a screen and in a
-PDF.
+Nothing else checks that the prose is true to itself, as in whether an outcome describes its deed,
+except on day 22. Whether the pictures, dark mode and the print styles look good, and whether Pip is
+easy to tell from her parents, was checked only by eye.
 
 ## Where things are
 
