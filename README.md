@@ -30,17 +30,44 @@ Where the brief was silent, these were decided here.
   drawn when you hatch, so the deed doesn't give its author away and another life may differ.
 - The loser is the voice that you have really followed less. It stays the loser until it gets ahead.
 - Turned down three times, the loser borrows a pet name. At four it takes a reason too, and at five
-  a refrain. If you've accepted nothing of its rival's that fits, it keeps its own words.
+  a refrain. If you've accepted nothing of its rival's that fits and isn't struck off, it keeps its
+  own words.
 - You fly with the family of the voice that you really followed more. Your guess changes nothing.
+
+## Doubting a voice
+
+- From the fourth choice on, "Who's there?" doubts a suggestion without following it. A life has three
+  doubts, and you may use one a day, before choosing. Right or wrong, it's spent.
+- The doubted suggestion is signed, and its voice answers, never with the same line twice in a life.
+- If it had borrowed, it's **caught**: its loans and its motive are shown, and you may follow either
+  suggestion. If not, it's **wronged** and withdrawn, and you can follow only the other.
+- A catch strikes off the phrases that had been borrowed. A struck phrase can't be borrowed until you
+  next follow its owner saying it, which restores it, even on the day of the catch.
+- A loan is traced to the phrase's latest restoring before it, or else to the day that you first
+  accepted it.
+- A caught disguise counts as offered, but never as one that worked.
+
+These were decided here.
+
+- "Following the caught suggestion restores nothing" is taken at its word. Rarely, a caught voice is
+  also saying a struck phrase of its own, and that stays struck too.
+- A wronged voice keeps its motive to itself until the reprint, which gives every motive.
+- A disguise that you follow because you wronged the other voice counts as one that worked.
+- If a bookmark has been edited to hold a doubt that the rules forbid, or one that would withdraw the
+  suggestion that was followed, the life keeps its picks and leaves that doubt out.
 
 ## The rules that it keeps
 
 ### What a release may change
 
 **A saved life outlasts a new release.** Every suggestion in it, past or still to come, keeps its
-author, its deed and its three phrases, and so the life keeps its family. Only the seed, the picks and
-the guess are saved, so a release that wants other suggestions must give them to newly hatched lives
-only. Tellings, outcomes, motives and pictures may be edited freely.
+author, its deed and its three phrases, and so the life keeps its family and each doubt stays caught or
+wronged. Only the seed, the picks, the doubts and the guess are saved, so a release that wants other
+suggestions must give them to newly hatched lives only. Tellings, outcomes, motives, pictures and the
+wording of the voices' answers may be edited freely.
+
+A life that was saved before there were doubts has all three. Up to and including the day of its first
+catch, a life has the suggestions that it would have had without doubting.
 
 ### The story agrees with itself
 
@@ -50,7 +77,8 @@ only. Tellings, outcomes, motives and pictures may be edited freely.
   choice. If you threw it out, she never is.
 - If you lay flat on day 8, your mother's tail is short from that outcome on. Every other tail is
   whole. The warbler of day 12 is your mother, and those of day 88 and the ending's flock are strangers.
-- No bird overlaps your head, unless it's feeding you.
+- No bird overlaps your head, unless it's feeding you. Wherever your mother feeds you, your beak is
+  turned to her.
 
 ### Proved
 
