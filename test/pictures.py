@@ -55,6 +55,20 @@ def check_heads(page):
     assert not intruders, f"A {intruders[0]} overlaps a cuckoo's head."
 
 
+def check_feeding(page):
+    """The food that the mother brings is in front of the reader's head, and she comes from that side."""
+    # These are in the head's own units. Its beak points along x, and its skull has a radius of 26.
+    places = measure(page, """all(".cuckoo:not(.reflection *) circle.back").flatMap(skull =>
+      all(".mother:has(.grub) :is(.grub, .pupil)").map(part => {
+        const { x, y, width, height } = part.getBoundingClientRect()
+        return new DOMPoint(x + width / 2, y + height / 2).matrixTransform(skull.getScreenCTM().inverse()).toJSON()
+      }))""")
+    if places:
+        grub, eye = places
+        assert eye["x"] > grub["x"] > max(20, abs(grub["y"])), "The reader's beak isn't turned to her."
+    return bool(places)
+
+
 def check_footing(page, is_flight):
     """The reader is in the nest or has their feet on something, unless their deed was to fly."""
     [is_settled] = measure(page, """all(".cuckoo:not(:is(.elder, .reflection, .far-off) *)").map(me => {
@@ -110,15 +124,19 @@ def every_picture():
 with open_page() as page:
     page.call("Emulation.setEmulatedMedia", features=[{"name": "prefers-reduced-motion", "value": "reduce"}])
     page.resize(*LAPTOP)
-    faults = []
+    faults, meals = [], set()
     for letters, is_outcome in every_picture():
         page.open_after(letters, is_lingering=is_outcome)
         day = DAYS[len(letters) - is_outcome]
+        is_flight = is_outcome and (day, letters[-1]) in FLIGHTS
         try:
             check_heads(page)
-            check_footing(page, is_flight=is_outcome and (day, letters[-1]) in FLIGHTS)
+            if not is_flight and check_feeding(page):
+                meals.add(day)
+            check_footing(page, is_flight)
             check_pip(page, day, was_kept=letters.startswith("w"))
             check_tails(page, day, lay_flat=letters[2:3] == "w")
         except AssertionError as fault:
             faults.append(f"Day {day}, after {letters}: {fault}")
     assert not faults, "\n".join(faults)
+    assert meals == {1, 4, 29, 37, 52}, f"The reader is fed on days {meals}."

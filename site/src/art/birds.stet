@@ -49,7 +49,7 @@ pub view FlyingWarbler(who: Who) {
 
 pub type Face = watchful | asleep | gaping
 
-pub view Cuckoo(face: Face = :watchful, is_flapping: Bool = false) {
+pub view Cuckoo(face: Face = :watchful, is_flapping: Bool = false, looks_back: Bool = false) {
   <g class="cuckoo">
     if is_flapping { <At x={4} y={-74} tilt={-38}><FarWing/></At> }
     <path class="legs" d="M10-26L8 0h14M28-30L28 0h14"/>
@@ -67,7 +67,7 @@ pub view Cuckoo(face: Face = :watchful, is_flapping: Bool = false) {
       <path class="wing" d="M38-100C10-106-40-66-94-8C-40-18 46-44 38-100z"/>
       <path class="quills" d="M14-76C-6-56-36-34-66-20M22-64C6-48-14-36-36-28"/>
     }
-    <g transform="translate(59 -114)"><Head face={face}/></g>
+    <At x={59} y={-114} faces_left={looks_back}><Head face={face}/></At>
   </g>
 }
 

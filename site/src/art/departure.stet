@@ -13,9 +13,10 @@ pub view LastBeakful(pick: Stance?, mothers_tail: Tail) {
     </At>
   } else {
     <At x={390} y={538} size={1.7}>
-      <Cuckoo face={if pick is none { Face.watchful } else { :gaping }}/>
+      <Cuckoo face={if pick is none { Face.watchful } else { :gaping }} looks_back={true}/>
     </At>
-    <At x={400} y={376} size={1.25} tilt={if pick is none { -6 } else { 10 }}>
+    (x, y) = if pick is none { (338, 430) } else { (374, 406) }
+    <At x={x} y={y} size={1.25} tilt={if pick is none { -8 } else { 0 }}>
       <Warbler who={:mother(mothers_tail)} has_food={true}/>
     </At>
   }

@@ -87,18 +87,22 @@ const parted_mob = [
 
 pub view Mob(pick: Stance?, mothers_tail: Tail) {
   places = if pick == :dare { parted_mob } else { mob }
+  is_fed = pick == :wait
+  face = if is_fed { Face.gaping } else { :watchful }
 
   <At x={400} y={470}><BentReed/></At>
   if pick == :dare {
     <At x={480} y={290} size={1.15} tilt={-14}><FlyingCuckoo/></At>
   } else {
-    <g class="reflection" transform="translate(390 570) scale(1.1 -0.9)"><Cuckoo/></g>
+    <g class="reflection" transform="translate(390 570) scale(1.1 -0.9)">
+      <Cuckoo face={face} looks_back={is_fed}/>
+    </g>
     <At x={390} y={470} size={1.1} tilt={if pick is none { 12 } else { 0 }}>
-      <Cuckoo face={if pick is none { Face.watchful } else { :asleep }}/>
+      <Cuckoo face={face} looks_back={is_fed}/>
     </At>
   }
-  if pick == :wait {
-    <At x={374} y={372} tilt={12}><Warbler who={:mother(mothers_tail)} has_food={true}/></At>
+  if is_fed {
+    <At x={358} y={398} tilt={-4}><Warbler who={:mother(mothers_tail)} has_food={true}/></At>
   } else {
     <g class="tits">
       for i, (x, y, faces_left) in places key i {
