@@ -1,6 +1,7 @@
 // Where a reader has got to. It's all that gets saved, and the life is worked out again from it.
 import json { Json }
 import ../story/story { scenes }
+import ./doubt { Doubt }
 import ./life { Life, lived_through, replay }
 import ./scene { Stance }
 import ./suggestion { Offer, Turn, times_followed }
@@ -13,6 +14,7 @@ pub data Bookmark is Json {
   is_lingering: Bool = false,
   // Which voice the reader believed that they had followed more. It decides nothing.
   guess: Voice? = none,
+  doubts: List<Doubt> = [],
 }
 
 // Days count from 0.
@@ -22,12 +24,12 @@ pub type Stage =
   | guessing
   | ending(family: Voice, guess: Voice)
 
-pub type Step = choose(Stance) | go_on | guess(Voice)
+pub type Step = doubt(Stance) | choose(Stance) | go_on | guess(Voice)
 
 pub fn Bookmark.life(self) -> Life {
-  claim result == lived_through(@seed, @picks)
+  claim result == lived_through(@seed, @picks, @doubts)
 
-  replay(@seed, @picks)
+  replay(@seed, @picks, doubts: @doubts)
 }
 
 // What the page shows. Its offer, its turn and its family are all the life's own.
@@ -51,20 +53,28 @@ pub fn Bookmark.stage(self) -> Stage {
   :ending(life.family() else panic("a life with no offer is over"), guess)
 }
 
-// A step that doesn't belong to the present stage does nothing.
+// A step that doesn't belong to the present stage, or that the life doesn't allow, does nothing.
 pub fn Bookmark.follow(edit self, step: Step) {
   claim @seed == old @seed
   claim @picks == old @picks or (step is :choose(pick) and @picks == old @picks + [pick])
   claim match ((old self).stage(), step) {
-    (:choosing(_, _), :choose(pick)) =>
-      @picks == old @picks + [pick] and @is_lingering and @guess == old @guess
+    (:choosing(day, _), :doubt(stance)) if (old self).life().can_doubt() => self
+        == Bookmark { ..old self, doubts: @doubts }
+      and @doubts == old @doubts + [Doubt { day, stance }]
+    (:choosing(_, _), :choose(pick)) if not (old self).life().is_withdrawn(pick) => @picks
+        == old @picks + [pick]
+      and @is_lingering
+      and @guess == old @guess
+      and @doubts == old @doubts
     (:outcome(_, _), :go_on) => self == Bookmark { ..old self, is_lingering: false }
     (:guessing, :guess(voice)) => self == Bookmark { ..old self, guess: voice }
     else => self == old self
   }
 
   match (@stage(), step) {
-    (:choosing(_, _), :choose(pick)) => {
+    (:choosing(day, _), :doubt(stance)) if @life().can_doubt() =>
+      @doubts.push(Doubt { day, stance })
+    (:choosing(_, _), :choose(pick)) if not @life().is_withdrawn(pick) => {
       @picks.push(pick)
       @is_lingering = true
     }
@@ -83,10 +93,19 @@ pub spec fn after(mark: Bookmark, step: Step) -> Bookmark {
 // The life is worked out afresh after each choice. That never swaps the offer that the reader was
 // looking at, or rewords an earlier day.
 pub proof fn a_choice_takes_what_was_shown(mark: Bookmark, pick: Stance) {
-  claim if mark.stage() is :choosing(day, offer) {
+  claim if mark.stage() is :choosing(day, offer) and not mark.life().is_withdrawn(pick) {
     next = after(mark, :choose(pick))
-    turn = Turn { offer, pick }
+    turn = Turn { offer, pick, doubt: mark.life().doubt }
     next.life().turns == mark.life().turns + [turn] and next.stage() == :outcome(day, turn)
+  }
+}
+
+// Nor does a doubt, which is spent on the very suggestion that the reader asked about.
+pub proof fn a_doubt_changes_nothing_shown(mark: Bookmark, stance: Stance) {
+  spec next = after(mark, :doubt(stance))
+  claim next.life().turns == mark.life().turns and next.stage() == mark.stage()
+  claim if mark.stage() is :choosing(_, _) and mark.life().can_doubt() {
+    next.life().doubt == stance and next.life().doubts_left() == mark.life().doubts_left() - 1
   }
 }
 
@@ -125,4 +144,22 @@ test "a guess is taken once, and only after the last outcome" {
   mark.follow(:guess(:reed))
   mark.follow(:guess(:blood))
   expect mark.stage() == :ending(:blood, :reed)
+}
+
+test "a doubt is taken only on an unsigned day that's still to be decided, and only once" {
+  var mark = Bookmark { seed: 1, picks: [:wait, :wait] }
+  mark.follow(:doubt(:dare))
+  mark.follow(:choose(:dare))
+  mark.follow(:doubt(:dare))
+  expect mark.doubts.is_empty()
+  mark.follow(:go_on)
+  mark.follow(:doubt(:wait))
+  mark.follow(:doubt(:dare))
+  expect mark.doubts == [Doubt { day: 3, stance: :wait }] and mark.life().doubts_left() == 2
+
+  // That wronged Reed, so only the dare is left.
+  mark.follow(:choose(:wait))
+  expect mark.stage() is :choosing(3, _)
+  mark.follow(:choose(:dare))
+  expect mark.stage() is :outcome(3, turn) and turn.doubt == :wait
 }

@@ -3,6 +3,7 @@
 import random
 import ../story/story { scenes }
 import ./disguise { borrows_fairly, borrows_on_time, disguise, loser }
+import ./doubt { Doubt, doubts_in, doubts_per_life }
 import ./scene { Episode, Plea, Quarrel, Scene, Stance }
 import ./suggestion { Offer, Suggestion, Turn, speak_plainly, times_followed }
 import ./voices { Voice }
@@ -10,9 +11,21 @@ import ./voices { Voice }
 // The voices sign their suggestions for this many days.
 pub const signed_days = 3
 
-pub type Life { pub readonly seed: u32, pub readonly turns: List<Turn> }
+pub type Life {
+  pub readonly seed: u32,
+  pub readonly turns: List<Turn>,
+  // The suggestion that has been doubted on the day that's still to be decided. Like a turn, it has
+  // no room for a second.
+  pub readonly doubt: Stance? = none,
+}
   claim @turns.size <= scenes.size
   claim every day, turn in @turns { is_honest(turn.offer, @seed, @turns[..day]) }
+  // No life has more than three doubts, or one before the fourth choice.
+  claim @turns.count(turn => turn.doubt is not none) + (if @doubt is none { 0 } else { 1 }) <= 3
+  claim every day, turn in @turns { turn.doubt is none or day >= 3 }
+  claim @doubt is none or 3 <= @turns.size < scenes.size
+  // No life follows a withdrawn suggestion.
+  claim every turn in @turns { turn.doubt != turn.pick or turn.accepted().is_disguised() }
 
 // The rules that an offer keeps, when it's made after the turns in `past`.
 pub spec fn is_honest(offer: Offer, seed: u32, past: [Turn]) -> Bool {
@@ -50,7 +63,7 @@ pub fn quarrel_on(day: Int, seed: u32) -> Quarrel {
 }
 
 pub fn Life.new(seed: u32) -> Life {
-  claim result.seed == seed and result.turns.is_empty()
+  claim result.seed == seed and result.turns.is_empty() and result.doubt is none
 
   Life { seed, turns: [] }
 }
@@ -99,16 +112,45 @@ pub fn Life.offer(self) -> Offer? {
   Offer { dare: disguise(dare, @turns, edit dice), wait: disguise(wait, @turns, edit dice) }
 }
 
+pub fn Life.doubts_left(self) -> Int {
+  spec spent = @turns.count(turn => turn.doubt is not none) + (if @doubt is none { 0 } else { 1 })
+  claim result == 3 - spent and result >= 0
+
+  doubts_per_life - doubts_in(@turns) - (if @doubt is none { 0 } else { 1 })
+}
+
+pub fn Life.can_doubt(self) -> Bool {
+  claim result == (3 <= @turns.size < scenes.size and @doubt is none and @doubts_left() > 0)
+
+  @turns.size >= signed_days and not @is_over() and @doubt is none and @doubts_left() > 0
+}
+
+// Spends a doubt on one of today's suggestions, and changes nothing that has been said.
+pub fn Life.call_out(edit self, stance: Stance) {
+  claim @seed == old @seed and @turns == old @turns and @offer() == (old self).offer()
+  claim if (old self).can_doubt() { @doubt == stance } else { @doubt == old @doubt }
+
+  if @can_doubt() { @doubt = stance }
+}
+
+// A voice that's doubted when it has borrowed nothing takes its suggestion back.
+pub fn Life.is_withdrawn(self, stance: Stance) -> Bool {
+  @doubt == stance and @offer() is some(offer) and not offer.suggestion(stance).is_disguised()
+}
+
 // Records the very offer that was shown, and leaves the past as it was.
 pub fn Life.choose(edit self, pick: Stance) {
   claim @seed == old @seed
-  claim match (old self).offer() {
-    some(offer) => @turns == old @turns + [Turn { offer, pick }]
-    none => @turns == old @turns
+  claim if (old self).offer() is some(offer) and not (old self).is_withdrawn(pick) {
+    @turns == old @turns + [Turn { offer, pick, doubt: old @doubt }] and @doubt is none
+  } else {
+    self == old self
   }
 
+  if @is_withdrawn(pick) { return }
   offer = @offer() else return
-  @turns.push(Turn { offer, pick })
+  @turns.push(Turn { offer, pick, doubt: @doubt })
+  @doubt = none
 }
 
 // The reader flies with the family of the voice that they really followed more.
@@ -122,25 +164,36 @@ pub fn Life.family(self) -> Voice? {
   if times_followed(@turns, :blood) > times_followed(@turns, :reed) { :blood } else { :reed }
 }
 
+// Takes a saved pick, and then the doubt that was saved for the next day, if there is one.
+fn Life.relive(edit self, pick: Stance, doubts: [Doubt]) {
+  // Only an edited bookmark follows what was withdrawn. Every later day rests on the pick, so it's
+  // the doubt that gives way.
+  if @is_withdrawn(pick) { @doubt = none }
+  @choose(pick)
+  day = @turns.size
+  if doubts.first_where(it => it.day == day) is some(saved) { @call_out(saved.stance) }
+}
+
 // A life is the one before its last pick, and then that pick. So a later pick can't reach back.
-pub spec fn lived_through(seed: u32, picks: [Stance]) -> Life {
+pub spec fn lived_through(seed: u32, picks: [Stance], doubts: [Doubt]) -> Life {
   last = picks.last() else return Life(seed)
-  var life = lived_through(seed, picks[..picks.size - 1])
-  life.choose(last)
+  var life = lived_through(seed, picks[..picks.size - 1], doubts)
+  life.relive(last, doubts)
   life
 }
 
-// The life that these picks lead to. Any beyond the last day are ignored.
-pub fn replay(seed: u32, picks: [Stance]) -> Life {
+// The life that these picks and doubts lead to. Picks beyond the last day are ignored, and so are
+// doubts that the rules forbid.
+pub fn replay(seed: u32, picks: [Stance], doubts: [Doubt] = []) -> Life {
   claim result.seed == seed and result.turns.size == min(picks.size, scenes.size)
   claim every day, turn in result.turns { turn.pick == picks[day] }
-  claim result == lived_through(seed, picks)
+  claim result == lived_through(seed, picks, doubts)
 
   var life = Life(seed)
   for done, pick in picks {
-    invariant life == lived_through(seed, picks[..done])
+    invariant life == lived_through(seed, picks[..done], doubts)
 
-    life.choose(pick)
+    life.relive(pick, doubts)
   }
 
   life

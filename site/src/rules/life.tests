@@ -92,3 +92,15 @@ test "a voice that speaks as itself doesn't repeat yesterday's words" (seed: u32
       and said[day].refrain != said[day - 1].refrain
   }
 }
+
+test "an edited bookmark keeps its picks, and leaves out the doubts that the rules forbid" {
+  picks: List<Stance> = [:wait, :wait, :dare, :wait, :wait, :wait, :wait, :wait]
+  asked: List<(Int, Stance)> = [
+    (-1, :dare), (2, :wait), (3, :wait), (4, :dare), (4, :wait), (5, :dare), (6, :dare), (7, :dare),
+    (8, :dare), (99, :dare),
+  ]
+  life = replay(1, picks, doubts: asked.map(((day, stance)) => Doubt { day, stance }))
+  expect life.turns.map(turn => turn.pick) == picks
+  expect life.turns.map(turn => turn.doubt?.name else "-").join(" ") == "- - - - dare dare dare -"
+  expect life.doubt is none and life.doubts_left() == 0
+}

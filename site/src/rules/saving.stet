@@ -5,7 +5,7 @@ pub type Request = hatch(seed: u32) | follow(Step) | forget
 
 // `seen` is the bookmark that the reader was looking at when they made the request.
 pub fn grant(edit saved: Bookmark?, seen: Bookmark?, request: Request) -> Bool {
-  // The reader never loses a life, a choice or a guess, unless they asked to forget just that.
+  // The reader never loses a life, a choice, a doubt or a guess, unless they asked to forget just that.
   claim if old saved is some(before) and not (request is :forget and seen == before) {
     saved is some(kept) and carries_on(kept, before)
   }
@@ -36,5 +36,7 @@ spec fn carries_on(later: Bookmark, earlier: Bookmark) -> Bool {
   later.seed == earlier.seed
     and later.picks.size >= earlier.picks.size
     and later.picks[..earlier.picks.size] == earlier.picks
+    and later.doubts.size >= earlier.doubts.size
+    and later.doubts[..earlier.doubts.size] == earlier.doubts
     and (earlier.guess is none or later.guess == earlier.guess)
 }

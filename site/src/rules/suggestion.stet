@@ -32,8 +32,8 @@ pub fn Offer.suggestion(self, stance: Stance) -> Suggestion {
   if stance == :dare { @dare } else { @wait }
 }
 
-// A day that has been decided.
-pub data Turn { offer: Offer, pick: Stance }
+// A day that has been decided, and which of its suggestions the reader doubted first, if either.
+pub data Turn { offer: Offer, pick: Stance, doubt: Stance? = none }
 
 pub fn Turn.accepted(self) -> Suggestion {
   claim result == if @pick == :dare { @offer.dare } else { @offer.wait }
