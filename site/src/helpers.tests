@@ -2,6 +2,7 @@
 import json
 import test_tabs { BrowserTab, css, open_tab }
 import ./rules/bookmark { Bookmark }
+import ./rules/doubt { Doubt }
 import ./rules/scene { Stance }
 
 // Each letter is a day on which the reader dared or waited.
@@ -9,10 +10,23 @@ pub fn stances(letters: Str) -> List<Stance> {
   letters.bytes.map(letter => if letter == 'd' { Stance.dare } else { :wait })
 }
 
-// The bookmark that the browser would hold after those days.
-pub fn saved(letters: Str, seed: u32 = 1) -> Text {
-  json.encode(Bookmark { seed, picks: stances(letters) })
+// The bookmark after those days. A capital is a doubt, so "Dw" doubts the dare and then waits.
+pub fn bookmark_after(letters: Str, seed: u32 = 1) -> Bookmark {
+  var mark = Bookmark { seed }
+  for letter in letters.bytes {
+    stance = if letter is 'd' | 'D' { Stance.dare } else { :wait }
+    if letter is 'D' | 'W' {
+      mark.doubts.push(Doubt { day: mark.picks.size, stance })
+    } else {
+      mark.picks.push(stance)
+    }
+  }
+
+  mark
 }
+
+// That bookmark, as the browser would hold it.
+pub fn saved(letters: Str, seed: u32 = 1) -> Text { json.encode(bookmark_after(letters, seed: seed)) }
 
 pub fn open_after(letters: Str, seed: u32 = 1) -> BrowserTab {
   tab = open_tab("/")

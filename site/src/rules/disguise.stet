@@ -1,5 +1,6 @@
 // How the voice that's losing learns to sound like the other.
 import random { Rng }
+import ./doubt { is_struck, struck_on }
 import ./suggestion { Suggestion, Turn, times_followed }
 import ./voices { Kind, Phrase, Voice }
 
@@ -46,16 +47,20 @@ pub spec fn was_accepted(phrase: Phrase, past: [Turn]) -> Bool {
   any turn in past { turn.accepted().says(phrase) }
 }
 
-// Every phrase in the suggestion is its author's own, or comes from one that the reader accepted.
+// Every phrase in the suggestion is its author's own, or comes from one that the reader accepted
+// and isn't struck off.
 pub spec fn borrows_fairly(said: Suggestion, past: [Turn]) -> Bool {
   every phrase in [said.pet_name, said.reason, said.refrain] {
-    phrase.owner == said.author or was_accepted(phrase, past)
+    phrase.owner == said.author or (was_accepted(phrase, past) and not is_struck(phrase, past))
   }
 }
 
 spec fn can_borrow(voice: Voice, kind: Kind, past: [Turn]) -> Bool {
   any other: Phrase {
-    other.kind == kind and other.owner != voice and was_accepted(other, past)
+    other.kind == kind
+      and other.owner != voice
+      and was_accepted(other, past)
+      and not is_struck(other, past)
   }
 }
 
@@ -90,14 +95,17 @@ pub fn disguise(plain: Suggestion, past: [Turn], edit dice: Rng) -> Suggestion {
   said
 }
 
-// Swaps a phrase for one of the rival's that does the same job, if any has been accepted. The more
-// often one has worked, the likelier it is to be taken.
+// Swaps a phrase for one of the rival's that does the same job, if any has been accepted and
+// isn't struck off. The more often one has worked, the likelier it is to be taken.
 fn borrow(own: Phrase, past: [Turn], edit dice: Rng) -> Phrase {
-  claim result == own or was_accepted(result, past)
+  claim result == own or (was_accepted(result, past) and not is_struck(result, past))
   claim result.kind == own.kind
   claim (result.owner != own.owner) == can_borrow(own.owner, own.kind, past)
 
-  loot =
-    accepted_phrases(past).filter(phrase => phrase.kind == own.kind and phrase.owner != own.owner)
+  loot = accepted_phrases(past).filter(
+    phrase => phrase.kind == own.kind
+      and phrase.owner != own.owner
+      and struck_on(phrase, past) is none
+  )
   if loot.is_empty() { own } else { loot[dice.below(loot.size)] }
 }

@@ -33,7 +33,8 @@ pub spec fn is_honest(offer: Offer, seed: u32, past: [Turn]) -> Bool {
     said = offer.suggestion(stance)
     plea = quarrel_on(past.size, seed).plea(stance)
 
-    // A voice borrows only phrases from suggestions that the reader has accepted.
+    // A voice borrows only phrases from suggestions that the reader has accepted, and none that's
+    // struck off.
     borrows_fairly(said, past)
       // Disguise never misstates the action, or argues for the other one.
       and said.deed == scenes[past.size].deed(stance)

@@ -1,5 +1,6 @@
 // What the page counts up and traces back in a life.
 import ./disguise { accepted_phrases, was_accepted }
+import ./doubt { is_restored_on }
 import ./life { Life }
 import ./scene { Stance }
 import ./suggestion { Turn, times_followed }
@@ -40,11 +41,19 @@ pub fn Tally.is_close(self) -> Bool { (@blood - @reed).abs() <= 3 }
 expect Tally { blood: 5, reed: 8, disguises: 0, fooled: 0 }.is_close()
 expect not Tally { blood: 9, reed: 4, disguises: 0, fooled: 0 }.is_close()
 
-// The first day on which the reader accepted a suggestion with this phrase in it.
+// The latest day on which this phrase was restored, or else the first on which the reader accepted
+// a suggestion with it in.
 pub fn source_of(phrase: Phrase, past: [Turn]) -> Int? {
   claim (result is none) == not was_accepted(phrase, past)
   claim if result is some(day) { 0 <= day < past.size and past[day].accepted().says(phrase) }
-  claim if result is some(day) { not was_accepted(phrase, past[..day]) }
+  claim if result is some(day) {
+    (is_restored_on(day, phrase, past) or not was_accepted(phrase, past[..day]))
+      and every later in day + 1..past.size { not is_restored_on(later, phrase, past) }
+  }
+
+  for day in reverse 0..past.size {
+    if is_restored_on(day, phrase, past) { return day }
+  }
 
   past.find_where(turn => turn.accepted().says(phrase))
 }
