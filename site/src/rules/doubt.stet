@@ -9,6 +9,12 @@ pub const doubts_per_life = 3
 // A doubt as it's saved. Days count from 0.
 pub data Doubt is Json { day: Int, stance: Stance }
 
+// What a doubt finds: a suggestion that had borrowed, or one that hadn't.
+pub table Finding | title: Str {
+  caught          | "Caught"
+  wronged         | "Wronged"
+}
+
 pub fn doubts_in(turns: [Turn]) -> Int { turns.count(turn => turn.doubt is not none) }
 
 // A catch strikes off the phrases that the suggestion had borrowed.

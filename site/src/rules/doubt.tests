@@ -2,7 +2,7 @@ import random
 import ../helpers { bookmark_after }
 import ./bookmark { Bookmark }
 import ./life { Life, replay }
-import ./reckoning { loans }
+import ./reckoning { answer_on, loans }
 import ./suggestion { Offer }
 
 fn lived(letters: Str, seed: u32 = 1) -> Life { bookmark_after(letters, seed: seed).life() }
@@ -26,6 +26,22 @@ test "following the owner restores a phrase on the day of its catch, but followi
 test "a loser with nothing left to borrow keeps its own words" {
   expect offer_after("wwdwwww").dare.reason == :feathers_up
   expect offer_after("wwdwDwww").dare.reason == :no_permission
+}
+
+test "a doubt is answered by the true author, and traced before the day is decided" {
+  caught = lived("wwdD")
+  expect answer_on(caught, 2) is none
+  expect answer_on(caught, 3) is some(answer)
+    and answer.voice == :blood
+    and answer.finding == :caught
+  expect loans(caught, 3, :dare).map(loan => (loan.phrase, loan.source))
+    == [(Phrase.great_chick, 1)]
+  expect answer_on(lived("wwdW"), 3) is some(hurt)
+    and hurt.voice == :reed
+    and hurt.finding == :wronged
+
+  // Choosing doesn't reword the answer.
+  expect answer_on(lived("wwdDwDw"), 3) == answer_on(caught, 3)
 }
 
 // A reader who picks at random, and asks about a suggestion on one day in three.

@@ -200,6 +200,25 @@ pub fn replay(seed: u32, picks: [Stance], doubts: [Doubt] = []) -> Life {
   life
 }
 
+// Whether the day has been decided, or is the one that's to be decided now.
+pub fn Life.has_reached(self, day: Int) -> Bool { 0 <= day <= @turns.size and day < scenes.size }
+
+pub fn Life.said_on(self, day: Int, stance: Stance) -> Suggestion {
+  require @has_reached(day)
+  claim if day < @turns.size { result == @turns[day].offer.suggestion(stance) }
+  claim if day == @turns.size { @offer() is some(offer) and result == offer.suggestion(stance) }
+
+  if day < @turns.size { return @turns[day].offer.suggestion(stance) }
+  (@offer() else panic("a life with a day to decide has an offer")).suggestion(stance)
+}
+
+// Which of a day's suggestions the reader doubted, if either.
+pub fn Life.doubt_on(self, day: Int) -> Stance? {
+  require @has_reached(day)
+
+  if day < @turns.size { @turns[day].doubt } else { @doubt }
+}
+
 // What the reader did in an episode, or none if it's still to come.
 pub fn Life.pick_in(self, episode: Episode) -> Stance? { @turns.get(Int(episode))?.pick }
 

@@ -1,10 +1,11 @@
 // What the page counts up and traces back in a life.
+import ../story/answers
 import ./disguise { accepted_phrases, was_accepted }
-import ./doubt { is_restored_on }
+import ./doubt { Finding, doubts_in, is_restored_on }
 import ./life { Life }
 import ./scene { Stance }
 import ./suggestion { Turn, times_followed }
-import ./voices { Phrase }
+import ./voices { Phrase, Voice }
 
 pub data Tally {
   blood: Int,
@@ -61,10 +62,10 @@ pub fn source_of(phrase: Phrase, past: [Turn]) -> Int? {
 // A borrowed phrase, and the day that it was taken from.
 pub data Loan { key phrase: Phrase, source: Int }
 
-// What one of a day's suggestions had borrowed.
+// What one of a day's suggestions had borrowed. The day may be the one that's still to be decided.
 pub fn loans(life: Life, day: Int, stance: Stance) -> List<Loan> {
-  require 0 <= day < life.turns.size
-  spec made = life.turns[day].offer.suggestion(stance)
+  require life.has_reached(day)
+  spec made = life.said_on(day, stance)
   claim never panics
   claim every phrase: Phrase {
     (any loan in result { loan.phrase == phrase })
@@ -74,7 +75,7 @@ pub fn loans(life: Life, day: Int, stance: Stance) -> List<Loan> {
   claim result.size == made.phrases().count(phrase => phrase.owner != made.author)
   claim every loan in result { source_of(loan.phrase, life.turns[..day]) == loan.source }
 
-  said = life.turns[day].offer.suggestion(stance)
+  said = life.said_on(day, stance)
   past = life.turns[..day]
   borrowed = said.phrases().filter(phrase => phrase.owner != said.author)
   borrowed.map(phrase => Loan {
@@ -86,13 +87,48 @@ pub fn loans(life: Life, day: Int, stance: Stance) -> List<Loan> {
 // The reprint says that a phrase was borrowed from the other voice, and names a day. There always
 // is one, and on that day the reader really did follow the other voice.
 pub proof fn a_loan_leads_to_its_lender(life: Life, day: Int, stance: Stance, phrase: Phrase) {
-  require 0 <= day < life.turns.size
+  require life.has_reached(day)
   claim {
-    said = life.turns[day].offer.suggestion(stance)
+    said = life.said_on(day, stance)
     if said.says(phrase) and phrase.owner != said.author {
       source_of(phrase, life.turns[..day]) is some(source)
         and life.turns[source].accepted().author == said.author.rival()
     }
+  }
+}
+
+// What came of doubting one of a day's suggestions.
+pub data Answer { stance: Stance, voice: Voice, finding: Finding, line: Text }
+
+pub fn answer_on(life: Life, day: Int) -> Answer? {
+  require life.has_reached(day)
+  claim result?.stance == life.doubt_on(day)
+
+  // An answer is always true.
+  claim if result is some(answer) {
+    said = life.said_on(day, answer.stance)
+    answer.voice == said.author
+      and (answer.finding == :caught) == said.phrases().any(phrase => phrase.owner != said.author)
+  }
+
+  // Today, a suggestion is withdrawn just when the answer says that it was wronged.
+  claim if day == life.turns.size {
+    every stance: Stance {
+      life.is_withdrawn(stance) == (result?.stance == stance and result?.finding == :wronged)
+    }
+  }
+
+  stance = try life.doubt_on(day)
+  doubted = life.said_on(day, stance)
+  finding = if doubted.is_disguised() { Finding.caught } else { :wronged }
+  line = answers.line(doubted.author, finding, doubts_in(life.turns[..day]))
+  Answer { stance, voice: doubted.author, finding, line }
+}
+
+pub proof fn no_answer_is_given_twice(life: Life, earlier: Int, later: Int) {
+  require 0 <= earlier < later and life.has_reached(later)
+  claim if answer_on(life, earlier) is some(first) and answer_on(life, later) is some(second) {
+    first.line != second.line
   }
 }
 

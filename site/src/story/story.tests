@@ -1,4 +1,7 @@
+import ../rules/doubt { Finding, doubts_per_life }
 import ../rules/scene { Episode }
+import ../rules/voices { Phrase, Voice }
+import ./answers
 
 test "every episode is told once, in order of its day" {
   expect scenes.map(it => it.episode) == Episode.all.map(it => it)
@@ -32,5 +35,21 @@ test "an echo opens with he or she only if the telling has someone for it to mea
       if opening is "she" | "her" { expect told.any(word => female.has(word)) }
       if opening is "he" | "his" { expect told.any(word => male.has(word)) }
     }
+  }
+}
+
+test "no two answers to a doubt read alike, and none has a phrase that could be borrowed" {
+  var lines = Set<Text>()
+  for voice in Voice.all {
+    for finding in Finding.all {
+      for earlier in 0..doubts_per_life {
+        lines.add(answers.line(voice, finding, earlier).lower_ascii())
+      }
+    }
+  }
+
+  expect lines.size == 12
+  for line in lines {
+    expect not Phrase.all.any(phrase => line.contains(phrase.text.lower_ascii()))
   }
 }
