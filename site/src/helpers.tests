@@ -26,7 +26,9 @@ pub fn bookmark_after(letters: Str, seed: u32 = 1) -> Bookmark {
 }
 
 // That bookmark, as the browser would hold it.
-pub fn saved(letters: Str, seed: u32 = 1) -> Text { json.encode(bookmark_after(letters, seed: seed)) }
+pub fn saved(letters: Str, seed: u32 = 1) -> Text {
+  json.encode(bookmark_after(letters, seed: seed))
+}
 
 pub fn open_after(letters: Str, seed: u32 = 1) -> BrowserTab {
   tab = open_tab("/")
@@ -36,9 +38,14 @@ pub fn open_after(letters: Str, seed: u32 = 1) -> BrowserTab {
 }
 
 pub fn play(tab: BrowserTab, letters: Str) {
-  for stance in stances(letters) {
-    tab.click(css("#choose-{stance.name}"))
-    tab.click("Go on")
+  for letter in letters.bytes {
+    stance = if letter is 'd' | 'D' { Stance.dare } else { :wait }
+    if letter is 'D' | 'W' {
+      tab.click(css("#doubt-{stance.name}"))
+    } else {
+      tab.click(css("#choose-{stance.name}"))
+      tab.click("Go on")
+    }
   }
 }
 

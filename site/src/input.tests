@@ -113,6 +113,37 @@ test "the second half of a double click doesn't answer the page that comes next"
   expect heading(tab) == "A mouth like a poppy" and tab.count(css(".choice")) == 2
 }
 
+test "a doubt can be made from the keyboard, and a held Enter does no more than that" {
+  tab = open_after("wwd")
+  tab.focus(css("#choose-dare"))
+  tab.press("tab")
+  expect tab.is_focused(css("#doubt-dare"))
+  tab.key_down("enter")
+  tab.key_repeat("enter")
+  tab.key_up("enter")
+  expect tab.is_focused(css("#answer")) and tab.stored(:unsent, "bookmark") == saved("wwdD")
+  tab.press("tab")
+  expect tab.is_focused(css("#choose-wait"))
+}
+
+test "a double click on a doubt spends one and chooses nothing" {
+  set_time_limit(120s)
+  (width, height) = each((1280, 800), (360, 640))
+  (button, doubt) = each(("#doubt-dare", "D"), ("#doubt-wait", "W"))
+  tab = open_after("wwd")
+  tab.resize(width, height)
+  tab.focus(css(button))
+  pressed = tab.bounding_box(css(button))
+  tab.double_click(css(button))
+  expect tab.stored(:unsent, "bookmark") == saved("wwd{doubt}")
+  expect not tab.overflows_horizontally(css("html"))
+
+  // This is what makes it a fair test: once it's signed, the dare has grown under the pointer.
+  if doubt == "D" and width == 1280 {
+    expect tab.bounding_box(css("#choose-dare")).overlaps(pressed)
+  }
+}
+
 test "the cover, a day and the ending all fit a small phone" {
   set_time_limit(120s)
   tab = open_tab("/")

@@ -24,8 +24,13 @@ pub fn follow(step: Step) {
   is_granted = save(seen, :follow(step))
   if @mark == seen { return }
 
-  // A tab that had fallen behind is now on a page that the reader hasn't seen.
-  if is_granted and step is :choose(_) { Window.focus("outcome") } else { show_new_page() }
+  match step {
+    :doubt(_) if is_granted => Window.focus("answer")
+    :choose(_) if is_granted => Window.focus("outcome")
+    // This includes a tab that had fallen behind, which is now on a page that the reader hasn't
+    // seen.
+    else => show_new_page()
+  }
 }
 
 // `seen` is the bookmark as it was when the reader was asked, since another tab may have changed it

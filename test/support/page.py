@@ -77,9 +77,15 @@ class Page:
         self.call("Emulation.setDeviceMetricsOverride", width=width, height=height, deviceScaleFactor=1, mobile=False)
 
     def open_after(self, letters, seed=1, is_lingering=False):
-        """Each letter is a day on which the reader dared or waited."""
-        picks = ["dare" if letter == "d" else "wait" for letter in letters]
-        self.open_at({"seed": seed, "picks": picks, "is_lingering": is_lingering})
+        """Each letter is a day on which the reader dared or waited, but a capital is a doubt."""
+        picks, doubts = [], []
+        for letter in letters:
+            stance = "dare" if letter in "dD" else "wait"
+            if letter.isupper():
+                doubts.append({"day": len(picks), "stance": stance})
+            else:
+                picks.append(stance)
+        self.open_at({"seed": seed, "picks": picks, "doubts": doubts, "is_lingering": is_lingering})
 
     def open_at(self, bookmark):
         # The page keeps a second copy against crashes. It's left first, so that it can't write that.

@@ -206,7 +206,9 @@ pub fn Life.has_reached(self, day: Int) -> Bool { 0 <= day <= @turns.size and da
 pub fn Life.said_on(self, day: Int, stance: Stance) -> Suggestion {
   require @has_reached(day)
   claim if day < @turns.size { result == @turns[day].offer.suggestion(stance) }
-  claim if day == @turns.size { @offer() is some(offer) and result == offer.suggestion(stance) }
+  claim if day == @turns.size {
+    @offer() is some(offer) and result == offer.suggestion(stance)
+  }
 
   if day < @turns.size { return @turns[day].offer.suggestion(stance) }
   (@offer() else panic("a life with a day to decide has an offer")).suggestion(stance)

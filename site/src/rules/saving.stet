@@ -5,7 +5,8 @@ pub type Request = hatch(seed: u32) | follow(Step) | forget
 
 // `seen` is the bookmark that the reader was looking at when they made the request.
 pub fn grant(edit saved: Bookmark?, seen: Bookmark?, request: Request) -> Bool {
-  // The reader never loses a life, a choice, a doubt or a guess, unless they asked to forget just that.
+  // The reader never loses a life, a choice, a doubt or a guess, unless they asked to forget just
+  // that.
   claim if old saved is some(before) and not (request is :forget and seen == before) {
     saved is some(kept) and carries_on(kept, before)
   }

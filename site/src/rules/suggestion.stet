@@ -19,7 +19,9 @@ pub fn Suggestion.says(self, phrase: Phrase) -> Bool {
   phrase == @pet_name or phrase == @reason or phrase == @refrain
 }
 
-pub fn Suggestion.borrows(self, phrase: Phrase) -> Bool { @says(phrase) and phrase.owner != @author }
+pub fn Suggestion.borrows(self, phrase: Phrase) -> Bool {
+  @says(phrase) and phrase.owner != @author
+}
 
 pub fn Suggestion.is_disguised(self) -> Bool {
   claim result == any phrase: Phrase { @says(phrase) and phrase.owner != @author }

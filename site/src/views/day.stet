@@ -4,36 +4,87 @@ import widgets/shortcuts { KeyCaps }
 import ../keys { key_for }
 import ../reading
 import ../rules/life { Life, signed_days }
+import ../rules/reckoning { answer_on, loans }
 import ../rules/scene { Scene, Stance }
 import ../rules/suggestion { Offer, Suggestion, Turn }
 import ../story/story { scenes }
 import ./name { Name }
+import ./unmasking { MarkedWords, Notes, Reply }
 
 pub view Choosing(life: Life, day: Int, offer: Offer) {
   <article class="passage">
     <Telling life={life} today={scenes[day]}/>
-    <p class="prompt" id="prompt">{prompt(day)}</p>
+    <div class="asking">
+      <p class="prompt" id="prompt">{prompt(day)}</p>
+      if day == signed_days {
+        <p class="stakes">
+          "Asking who is there spends a doubt, one a day at most. A voice caught borrowing loses "
+          "those words, but an honest one withdraws, and you must follow the other."
+        </p>
+      }
+      if day >= signed_days {
+        <p class="doubts-left">{doubts_left(life.doubts_left())}</p>
+      }
+    </div>
     <div class="choices" role="group" aria-labelledby="prompt">
       for stance in Stance.all {
-        <button
-          class="plain choice"
-          id="choose-{stance.name}"
-          aria-keyshortcuts={key_for(stance)}
-          on.click={reading.follow(:choose(stance))}
-        >
-          <Slip said={offer.suggestion(stance)} is_signed={day < signed_days}/>
-          <span class="key" aria-hidden="true"><KeyCaps keys={key_for(stance)}/></span>
-        </button>
+        <Option life={life} day={day} stance={stance} said={offer.suggestion(stance)}/>
       }
     </div>
   </article>
+}
+
+// A suggestion to follow, and under it the way to doubt it, or what came of that.
+view Option(life: Life, day: Int, stance: Stance, said: Suggestion) {
+  is_doubted = life.doubt == stance
+  is_withdrawn = life.is_withdrawn(stance)
+
+  <div class="option">
+    <button
+      class="plain choice"
+      id="choose-{stance.name}"
+      aria-keyshortcuts={if is_withdrawn { none } else { some(key_for(stance)) }}
+      disabled={is_withdrawn}
+      on.click={reading.follow(:choose(stance))}
+    >
+      <Slip said={said} is_signed={day < signed_days or is_doubted}/>
+      if not is_withdrawn {
+        <span class="key" aria-hidden="true"><KeyCaps keys={key_for(stance)}/></span>
+      }
+    </button>
+    if life.can_doubt() {
+      <button
+        class="plain doubt"
+        id="doubt-{stance.name}"
+        aria-describedby="choose-{stance.name}"
+        on.click={reading.follow(:doubt(stance))}
+      >
+        "Who's there?"
+      </button>
+    } else if is_doubted and answer_on(life, day) is some(answer) {
+      <div
+        class="answer voice-{answer.voice.name}"
+        id="answer"
+        tabindex="-1"
+        role="group"
+        aria-label="{answer.voice.title} answers"
+      >
+        <Reply answer={answer}/>
+        if answer.finding == :caught {
+          <Notes said={said} loans={loans(life, day, stance)} has_links={false}/>
+        } else {
+          <p class="withdrawal">"It has withdrawn this, so you can follow only the other."</p>
+        }
+      </div>
+    }
+  </div>
 }
 
 pub view Outcome(life: Life, day: Int, turn: Turn) {
   <article class="passage settled">
     <Telling life={life} today={scenes[day]}/>
     <p class="prompt">"You listened to this."</p>
-    <Slip said={turn.accepted()} is_signed={day < signed_days}/>
+    <Slip said={turn.accepted()} is_signed={day < signed_days or turn.doubt == turn.pick}/>
     <div class="outcome" id="outcome" tabindex="-1">
       <p>{turn.accepted().deed.outcome}</p>
       <button class="primary onward" on.click={reading.follow(:go_on)}>
@@ -53,6 +104,10 @@ fn prompt(day: Int) -> Str {
   "Which will you follow?"
 }
 
+fn doubts_left(count: Int) -> Text {
+  if count == 0 { "No doubts left" } else { "{count.with_noun("doubt", "doubts")} left" }
+}
+
 view Telling(life: Life, today: Scene) {
   <header>
     <p class="eyebrow">"{today.chapter.numeral}. {today.chapter.title} · Day {today.day}"</p>
@@ -69,8 +124,12 @@ view Slip(said: Suggestion, is_signed: Bool) {
     class.voice-blood={is_signed and said.author == :blood}
     class.voice-reed={is_signed and said.author == :reed}
   >
-    if is_signed { <Name voice={said.author}/> }
-    <span class="urging">"{said.pet_name.text}, " <strong>{said.deed.action}</strong> ". "</span>
-    <span class="reasons">"{said.reason.text} {said.refrain.text}"</span>
+    if is_signed {
+      <Name voice={said.author}/>
+      <MarkedWords said={said}/>
+    } else {
+      <span class="urging">"{said.pet_name.text}, " <strong>{said.deed.action}</strong> ". "</span>
+      <span class="reasons">"{said.reason.text} {said.refrain.text}"</span>
+    }
   </span>
 }

@@ -36,21 +36,6 @@ h4 small { margin-left: 0.4em; color: var(--faint-ink); font: 0.85rem var(--font
   font: 600 0.75rem/1.5 var(--font-labels);
 }
 
-mark {
-  padding: 0 0.12em;
-  border-radius: 0.2em;
-  background: color-mix(in oklab, var(--voice) 12%, var(--slip));
-  color: var(--voice);
-  text-decoration: underline wavy 1px;
-  text-underline-offset: 0.22em;
-  box-decoration-break: clone;
-}
-
-.note { font: 0.82rem/1.45 var(--font-labels) }
-.motive { padding-top: 0.5rem; border-top: 1px solid color-mix(in oklab, var(--voice) 25%, transparent) }
-.sources { color: var(--faint-ink) }
-.sources a { color: inherit; text-decoration: underline; white-space: nowrap }
-
 footer { display: flex; flex-wrap: wrap; justify-content: center; gap: 0.75rem; margin-top: 3.5rem; padding-block: 2.5rem; border-top: 1px solid var(--rule) }
 footer button { padding: 0.65rem 1.5rem; border-radius: 2rem; font-size: 1.1rem }
 

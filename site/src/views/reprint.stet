@@ -4,11 +4,11 @@ import ../rules/life { Life }
 import ../rules/reckoning { Loan, loans }
 import ../rules/scene { Chapter, Stance }
 import ../rules/suggestion { Suggestion, Turn }
-import ../rules/voices { Phrase, Voice }
 import ../story/story { scenes }
 import ./clutch { Clutch }
 import ./name { Name }
 import ./toolbar
+import ./unmasking { MarkedWords, Notes }
 
 pub view Reprint(life: Life) {
   <section class="reprint" id="reprint" aria-labelledby="reprint-title">
@@ -64,41 +64,7 @@ view Unmasked(said: Suggestion, loans: List<Loan>, was_followed: Bool) {
         <span class="seal"><Icon name={icons.check}/>"You followed this"</span>
       }
     </div>
-    <p class="words">
-      <span class="urging">
-        <Words phrase={said.pet_name} author={said.author}/>
-        ", "
-        <strong>{said.deed.action}</strong>
-        ". "
-      </span>
-      <span class="reasons">
-        <Words phrase={said.reason} author={said.author}/>
-        " "
-        <Words phrase={said.refrain} author={said.author}/>
-      </span>
-    </p>
-    <p class="note motive">{said.motive}</p>
-    if not loans.is_empty() { <Sources loans={loans} lender={said.author.rival()}/> }
+    <p class="words"><MarkedWords said={said}/></p>
+    <Notes said={said} loans={loans} has_links={true}/>
   </div>
-}
-
-view Words(phrase: Phrase, author: Voice) {
-  if phrase.owner == author {
-    {phrase.text}
-  } else {
-    <mark class="voice-{phrase.owner.name}">{phrase.text}</mark>
-  }
-}
-
-view Sources(loans: List<Loan>, lender: Voice) {
-  <p class="note sources">
-    "Borrowed from {lender.title}: "
-    for i, loan in loans {
-      day = scenes[loan.source].day
-      if i > 0 { ", " }
-      "{loan.phrase.kind.noun} from "
-      <a href="#day-{day}">"day {day}"</a>
-    }
-    "."
-  </p>
 }

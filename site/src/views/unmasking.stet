@@ -1,0 +1,59 @@
+// The parts of a suggestion whose author is known, whether from a doubt or in the reprint.
+import icons { Drawing, Icon }
+import ../rules/doubt { Finding }
+import ../rules/reckoning { Answer, Loan }
+import ../rules/suggestion { Suggestion }
+import ../rules/voices { Phrase, Voice }
+import ../story/story { scenes }
+
+// The suggestion, with whatever it borrowed underlined.
+pub view MarkedWords(said: Suggestion) {
+  <span class="urging">
+    <Words phrase={said.pet_name} author={said.author}/>
+    ", "
+    <strong>{said.deed.action}</strong>
+    ". "
+  </span>
+  <span class="reasons">
+    <Words phrase={said.reason} author={said.author}/>
+    " "
+    <Words phrase={said.refrain} author={said.author}/>
+  </span>
+}
+
+view Words(phrase: Phrase, author: Voice) {
+  if phrase.owner == author {
+    {phrase.text}
+  } else {
+    <mark class="voice-{phrase.owner.name}">{phrase.text}</mark>
+  }
+}
+
+// What its author was after, and where it got its words. Only the reprint has days to link to.
+pub view Notes(said: Suggestion, loans: List<Loan>, has_links: Bool) {
+  <p class="note motive">{said.motive}</p>
+  if not loans.is_empty() {
+    <p class="note sources">
+      "Borrowed from {said.author.rival().title}: "
+      for i, loan in loans {
+        day = scenes[loan.source].day
+        if i > 0 { ", " }
+        "{loan.phrase.kind.noun} from "
+        if has_links { <a href="#day-{day}">"day {day}"</a> } else { "day {day}" }
+      }
+      "."
+    </p>
+  }
+}
+
+pub fn emblem(finding: Finding) -> Drawing {
+  if finding == :caught { icons.eye } else { icons.heart_crack }
+}
+
+pub view Reply(answer: Answer) {
+  <p class="reply">
+    <span class="finding"><Icon name={emblem(answer.finding)}/>{answer.finding.title}</span>
+    " "
+    <q>{answer.line}</q>
+  </p>
+}
