@@ -1,4 +1,4 @@
-import test_tabs { css, open_tab }
+import test_tabs { BrowserTab, css, open_tab }
 import ./helpers { heading, open_after, play, saved, turncoat }
 
 with test_tabs
@@ -56,6 +56,47 @@ test "words that tie are in the order that they were heard, and aren't grouped b
   tab.click("Words you took")
   expect tab.texts(css("dialog li:nth-child(3n + 1) q"))
     == ["Stranger", "My great chick", "Changeling"]
+}
+
+fn words_taken(tab: BrowserTab, selector: Str) -> List<Text> {
+  tab.click("Words you took")
+  rows = tab.texts(css("dialog {selector}"))
+  tab.click("Close")
+  rows
+}
+
+test "a catch marks its phrase at once, and leaves the counts and the order alone" {
+  tab = open_after("wwd")
+  before = words_taken(tab, "li")
+  play(tab, "D")
+  for _ in 0..2 {
+    expect words_taken(tab, ".struck") == ["My great chick 1 time struck off on day 12"]
+    expect words_taken(tab, "li").map(row => row.replace(" struck off on day 12", "")) == before
+    expect words_taken(tab, "p").join("").contains("What is struck off cannot be borrowed again")
+    tab.reload()
+  }
+}
+
+test "a wronged voice has nothing struck off" {
+  expect words_taken(open_after("wwdW"), "li") == words_taken(open_after("wwd"), "li")
+}
+
+test "following its owner restores a phrase at once, and following the caught voice doesn't" {
+  tab = open_after("wwdwD")
+  expect words_taken(tab, ".struck") == [
+    "My great chick 1 time struck off on day 17",
+    "Brave is only love with its feathers up. 1 time struck off on day 17",
+  ]
+  if each(true, false) {
+    tab.click(css("#choose-wait"))
+    expect words_taken(tab, ".struck q") == ["Brave is only love with its feathers up."]
+  } else {
+    tab.click(css("#choose-dare"))
+    expect words_taken(tab, ".struck") == [
+      "My great chick 2 times struck off on day 17",
+      "Brave is only love with its feathers up. 2 times struck off on day 17",
+    ]
+  }
 }
 
 test "the row of eggs counts the choices made" {

@@ -1,7 +1,7 @@
 // What the page counts up and traces back in a life.
 import ../story/answers
 import ./disguise { accepted_phrases, was_accepted }
-import ./doubt { Finding, doubts_in, is_restored_on }
+import ./doubt { Finding, doubts_in, is_restored_on, is_struck, struck_on }
 import ./life { Life }
 import ./scene { Stance }
 import ./suggestion { Turn, times_followed }
@@ -211,5 +211,30 @@ pub proof fn unlisted_words_come_from_their_owner(life: Life, stance: Stance, ph
   claim if life.offer() is some(offer) and offer.suggestion(stance).says(phrase) {
     is_listed = any word in persuaders(life.turns) { word.phrase == phrase }
     is_listed or offer.suggestion(stance).author == phrase.owner
+  }
+}
+
+// The day of the catch for which "Words you took" marks a phrase as struck off. Today's counts at
+// once.
+pub fn caught_on(life: Life, phrase: Phrase) -> Int? {
+  spec is_caught_today = life.doubt is some(stance)
+    and life.offer() is some(offer)
+    and offer.suggestion(stance).says(phrase)
+    and phrase.owner != offer.suggestion(stance).author
+  claim (result is not none) == (is_caught_today or is_struck(phrase, life.turns))
+  claim if is_caught_today { result == life.turns.size } else { result == struck_on(phrase, life.turns) }
+
+  today = life.turns.size
+  if life.doubt is some(stance) and life.said_on(today, stance).borrows(phrase) { return today }
+  struck_on(phrase, life.turns)
+}
+
+// The list also promises that a struck phrase can't be borrowed again. So if one is on offer, it
+// comes from its owner, unless this is the very suggestion that was caught with it.
+pub proof fn struck_words_come_from_their_owner(life: Life, stance: Stance, phrase: Phrase) {
+  claim if life.offer() is some(offer) and offer.suggestion(stance).says(phrase) {
+    caught_on(life, phrase) is none
+      or offer.suggestion(stance).author == phrase.owner
+      or (life.doubt == stance and not is_struck(phrase, life.turns))
   }
 }

@@ -19,8 +19,9 @@ header { display: flex; align-items: center; justify-content: space-between }
 h2 { margin: 0; font-size: 1.6rem; font-weight: 400 }
 p { margin: 0; color: var(--faint-ink) }
 ul { margin: 0; padding: 0; list-style: none }
-li { display: flex; align-items: baseline; justify-content: space-between; gap: 1rem; padding-block: 0.5rem; border-top: 1px solid var(--rule) }
+li { display: grid; grid-template-columns: 1fr auto; align-items: baseline; gap: 0 1rem; padding-block: 0.5rem; border-top: 1px solid var(--rule) }
 q { font-style: italic }
+.struck q { text-decoration: line-through 1px }
 small { color: var(--faint-ink); font: 0.78rem var(--font-labels); white-space: nowrap }
 
 @media print {

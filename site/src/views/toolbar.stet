@@ -4,7 +4,7 @@ import icons { Icon }
 import widgets/dialog
 import ../reading
 import ../rules/life { Life }
-import ../rules/reckoning { persuaders }
+import ../rules/reckoning { Persuader, caught_on, persuaders }
 import ../story/story { scenes }
 
 pub view Toolbar(life: Life) {
@@ -68,15 +68,21 @@ view WordsTaken(life: Life, on.close) {
       } else {
         <p>
           "Either voice may have learned these. Anything that is not here can only come from its owner."
+          if words.any(word => caught_on(life, word.phrase) is not none) {
+            " What is struck off cannot be borrowed again until you follow its owner saying it."
+          }
         </p>
         <ul>
-          for word in words {
-            <li>
-              <q>{word.phrase.text}</q> " " <small>{word.times.with_noun("time", "times")}</small>
-            </li>
-          }
+          for word in words { <Word word={word} caught={caught_on(life, word.phrase)}/> }
         </ul>
       }
     </div>
   </dialog.Sheet>
+}
+
+view Word(word: Persuader, caught: Int?) {
+  <li class.struck={caught is not none}>
+    <q>{word.phrase.text}</q> " " <small>{word.times.with_noun("time", "times")}</small>
+    if caught is some(day) { " " <small>"struck off on day {scenes[day].day}"</small> }
+  </li>
 }
