@@ -64,7 +64,7 @@ def check_colors(page, setting):
         expect(".guess", "background-color", "BR")
         page.click(".guess", until="#reprint")
         expect("h1 em", "color", family)
-        expect(".tally div:not(:last-child) dd", "color", "BR")
+        expect(".tally div:nth-child(-n + 2) dd", "color", "BR")
         expect(".clutch .name", "color", "BR")
         assert count("mark") == count(".specks") > 0
 

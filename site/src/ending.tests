@@ -1,4 +1,4 @@
-import test_tabs { css, wait }
+import test_tabs { BrowserTab, css, wait }
 import ./helpers { heading, open_after, stances, turncoat }
 
 with test_tabs
@@ -16,8 +16,9 @@ test "the ending goes by the true authors, whatever the reader guesses" {
 
   // Blood was disguised on the fourth to the eleventh choices. Reed was losing for the last two,
   // but had nothing to borrow, since this reader never accepted a word of Blood's own.
-  expect tab.texts(css(".tally dt")) == ["Followed Blood", "Followed Reed", "Disguises that worked"]
-  expect tab.texts(css(".tally dd")) == ["7", "6", "6 of 8"]
+  expect tab.texts(css(".tally dt"))
+    == ["Followed Blood", "Followed Reed", "Disguises that worked", "Doubts that were right"]
+  expect tab.texts(css(".tally dd")) == ["7", "6", "6 of 8", "none used"]
   tab.reload()
   expect tab.is_visible("You thought that it was mostly Reed. It was Blood.")
 }
@@ -29,7 +30,7 @@ test "a reader who followed Blood only over the egg flies with the warblers, wit
   expect tab.is_visible("You thought that it was mostly Reed, and you were right.")
   expect tab.has_text(css(".arrival"), "No cuckoo has ever gone this way.")
   expect tab.has_text(css(".sister"), "There is a gap in the flock")
-  expect tab.texts(css(".tally dd")) == ["1", "12", "0 of 9"]
+  expect tab.texts(css(".tally dd")) == ["1", "12", "0 of 9", "none used"]
 }
 
 test "a reader who only ever followed Blood flies with the cuckoos, and doesn't look back" {
@@ -39,7 +40,7 @@ test "a reader who only ever followed Blood flies with the cuckoos, and doesn't 
   expect tab.is_visible("You thought that it was mostly Blood, and you were right.")
   expect tab.has_text(css(".arrival"), "You have never felt so much at home.")
   expect tab.has_text(css(".sister"), "You never think about the other egg.")
-  expect tab.texts(css(".tally dd")) == ["13", "0", "0 of 10"]
+  expect tab.texts(css(".tally dd")) == ["13", "0", "0 of 10", "none used"]
   expect tab.count(css(".stage .elder")) == 4 and tab.count(css(".stage .warbler")) == 0
 }
 
@@ -50,7 +51,7 @@ test "the last choice can settle it for the warblers, though the reader guesses 
   expect tab.is_visible("You thought that it was mostly Blood. It was Reed.")
   expect tab.has_text(css(".arrival"), "You turn around.")
   expect tab.has_text(css(".sister"), "Pip rides the last ten miles")
-  expect tab.texts(css(".tally dd")) == ["6", "7", "6 of 8"]
+  expect tab.texts(css(".tally dd")) == ["6", "7", "6 of 8", "none used"]
   expect tab.attribute(css(".stage"), "aria-label") == "A cuckoo crosses the sea among warblers."
 
   // The ninth warbler is Pip.
@@ -130,4 +131,65 @@ test "a day in the chart leads to its place in the reprint" {
   tab.click("Day 37: you followed Blood in disguise")
   wait(1s)
   expect tab.bounding_box(css("#day-37")).y.abs() < 100.0
+}
+
+fn open_ending(letters: Str) -> BrowserTab {
+  tab = open_after(letters)
+  tab.click("Mostly Reed")
+  tab
+}
+
+test "a disguise that I'm left with by a wrong doubt has worked" {
+  tab = open_ending("wwdWdwddwddwdw")
+  expect tab.texts(css(".tally dd")) == ["1", "12", "1 of 10", "0 of 1"]
+  expect tab.texts(css(".finding")) == ["Wronged"]
+  expect tab.texts(css("#day-12 .voice-reed:not(.followed) .finding")) == ["Wronged"]
+  expect tab.attribute(css(".clutch a:has(.doubt-mark.wronged)"), "aria-label")
+    == "Day 12: you followed Blood in disguise, and wronged Reed"
+}
+
+test "a caught disguise hasn't worked, even if I follow it" {
+  tab = open_ending("wwdwDdddwddwdw")
+  expect tab.texts(css(".tally dd")) == ["1", "12", "0 of 10", "1 of 1"]
+}
+
+test "the chart and the reprint mark each catch, and the reprint has the answer that was given" {
+  set_time_limit(120s)
+  given =
+    ["wwdD", "wwdDwD", "wwdDwDwW"].flat_map(letters => open_after(letters).texts(css("#answer q")))
+  tab = open_ending("wwdDwDwWddwddwdw")
+  expect tab.texts(css(".tally dd")) == ["0", "13", "0 of 10", "3 of 3"]
+  expect tab.texts(css(".clutch a:has(.doubt-mark.caught) text")) == ["12", "17", "22"]
+  expect tab.attribute(css(`.clutch [href="#day-22"]`), "aria-label")
+    == "Day 22: you followed Reed, and caught Blood"
+  expect tab.texts(css(".entry:has(.voice-blood .finding) small")) == ["Day 12", "Day 17", "Day 22"]
+  expect tab.texts(css(".finding")) == ["Caught", "Caught", "Caught"]
+  expect tab.count(css(".doubt-mark")) == 3 and tab.texts(css(".reply q")) == given
+}
+
+test "the chart tells a catch from a wrong by its shape, and explains both" {
+  tab = open_ending("wwdDwWddwddwdww")
+  expect tab.texts(css(".tally dd")).last() == "1 of 2"
+  caught = tab.attribute(css(`[href="#day-12"] .doubt-mark path`), "d")
+  wronged = tab.attribute(css(`[href="#day-17"] .doubt-mark path`), "d")
+  expect caught != wronged
+  expect tab.attribute(css(".legend span:first-child path"), "d") == caught
+  expect tab.attribute(css(".legend span:last-child path"), "d") == wronged
+  expect tab.texts(css(".legend span")) == ["A voice that you caught", "A voice that you wronged"]
+}
+
+test "a loan is traced to its phrase's restoring, but only if that came first" {
+  tab = open_ending("wwdwDwwwwwwwww")
+  expect tab.texts(css("#day-17 .sources"))
+    == ["Borrowed from Reed: a pet name from day 4, a reason from day 8."]
+  expect tab.has_text(css("#day-37 .slip.voice-blood"), "The sky never gave anyone permission.")
+
+  var later_loans = 0
+  for day in [22, 29, 37, 44, 52, 63, 76, 88] {
+    if not tab.texts(css("#day-{day} mark")).has("My great chick") { continue }
+    expect tab.has_text(css("#day-{day} .sources"), "a pet name from day 17")
+    later_loans += 1
+  }
+
+  expect later_loans > 0
 }

@@ -10,9 +10,13 @@ import ./voices { Phrase, Voice }
 pub data Tally {
   blood: Int,
   reed: Int,
-  // The days on which a voice wore a disguise, and those on which the reader followed it.
+  // The days on which a voice wore a disguise, and those on which the reader followed it without
+  // having caught it.
   disguises: Int,
   fooled: Int,
+  // The doubts that were used, and those that were right.
+  doubts: Int = 0,
+  catches: Int = 0,
 }
 
 pub fn tally(turns: [Turn]) -> Tally {
@@ -22,9 +26,14 @@ pub fn tally(turns: [Turn]) -> Tally {
     turn => turn.accepted().is_disguised()
       or turn.offer.suggestion(turn.pick.opposite()).is_disguised()
   )
-  claim result.fooled == turns.count(turn => turn.accepted().is_disguised())
+  claim result.fooled == turns.count(turn => turn.accepted().is_disguised() and turn.doubt != turn.pick)
+  claim result.doubts == turns.count(turn => turn.doubt is not none)
+  claim result.catches == turns.count(
+    turn => (turn.doubt == :dare and turn.offer.dare.is_disguised())
+      or (turn.doubt == :wait and turn.offer.wait.is_disguised())
+  )
   claim result.blood + result.reed == turns.size
-  claim result.fooled <= result.disguises
+  claim result.fooled <= result.disguises and result.catches <= result.doubts
 
   Tally {
     blood: times_followed(turns, :blood),
@@ -32,7 +41,9 @@ pub fn tally(turns: [Turn]) -> Tally {
     disguises: turns.count(
       turn => turn.offer.dare.is_disguised() or turn.offer.wait.is_disguised()
     ),
-    fooled: turns.count(turn => turn.accepted().is_disguised()),
+    fooled: turns.count(turn => turn.accepted().is_disguised() and turn.doubt != turn.pick),
+    doubts: doubts_in(turns),
+    catches: turns.count(turn => turn.doubt is some(stance) and turn.offer.suggestion(stance).is_disguised()),
   }
 }
 

@@ -1,5 +1,5 @@
 .clutch { display: grid; gap: 0.2rem; margin: 2.5rem 0 0; break-inside: avoid }
-svg { width: 100%; height: auto }
+.clutch > svg { width: 100%; height: auto; overflow: visible }
 figcaption { max-width: 40rem; margin: 0.6rem auto 0; color: var(--faint-ink); font: 0.85rem/1.5 var(--font-labels); text-align: center; text-wrap: balance }
 
 .route { fill: none; stroke: var(--ink); stroke-width: 2.5; stroke-linejoin: round }
@@ -13,7 +13,15 @@ text { fill: var(--faint-ink); font: 12px var(--font-labels); text-anchor: middl
 .outline { fill: none; stroke: var(--voice); stroke-width: 3 }
 .suggestion:not(.followed) { opacity: 0.7 }
 
-/* The drawing shrinks with the screen, so its numbers have to grow. */
+.doubt-mark { color: var(--ink) }
+.doubt-mark > circle { fill: var(--paper); stroke: var(--ink); stroke-width: 1.5 }
+.doubt-mark.caught { color: var(--paper) }
+.doubt-mark.caught > circle { fill: var(--ink) }
+.legend { display: flex; flex-wrap: wrap; justify-content: center; gap: 0.2rem 1.5rem; margin-top: 0.4rem }
+.legend span { display: inline-flex; align-items: center; gap: 0.35em }
+
+/* The drawing shrinks with the screen, so its numbers and marks have to grow. */
 @media (max-width: 40rem) {
   text { font-size: 23px }
+  .doubt-mark { scale: 1.7 }
 }

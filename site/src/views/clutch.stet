@@ -1,9 +1,14 @@
 // The summer at a glance. Each suggestion is an egg, in its author's row, with a band for each
 // phrase.
+import icons { Icon }
+import ../rules/doubt { Finding, doubts_in }
+import ../rules/life { Life }
+import ../rules/reckoning { Answer, answer_on }
 import ../rules/suggestion { Suggestion, Turn }
 import ../rules/voices { Voice }
 import ../story/story { scenes }
 import ./name { Name }
+import ./unmasking { emblem }
 
 const column_width = 60
 const band_height = 18
@@ -20,7 +25,9 @@ fn route(turns: [Turn]) -> Text {
     .join(" ")
 }
 
-pub view Clutch(turns: List<Turn>) {
+pub view Clutch(life: Life) {
+  turns = life.turns
+
   <figure class="clutch">
     <Name voice={:blood}/>
     <svg
@@ -36,31 +43,40 @@ pub view Clutch(turns: List<Turn>) {
         <clipPath id="inside-shell"><use href="#shell"/></clipPath>
       </defs>
       <polyline class="route" points={route(turns)}/>
-      for day, turn in turns key day { <Column day={day} turn={turn}/> }
+      for day, turn in turns key day { <Column day={day} turn={turn} answer={answer_on(life, day)}/> }
     </svg>
     <Name voice={:reed}/>
     <figcaption>
       "Each egg is a suggestion, and the line joins the ones that you followed. Its three bands are "
       "the pet name, the reason and the refrain. A speckled band was borrowed. Pick a day to read it."
+      if doubts_in(turns) > 0 {
+        <span class="legend">
+          for finding in Finding.all {
+            <span><Icon name={emblem(finding)}/>"A voice that you {finding.name}"</span>
+          }
+        </span>
+      }
     </figcaption>
   </figure>
 }
 
-view Column(day: Int, turn: Turn) {
+view Column(day: Int, turn: Turn, answer: Answer?) {
   today = scenes[day]
   followed = turn.accepted()
   disguise = if followed.is_disguised() { " in disguise" } else { "" }
+  doubt = if answer is some(given) { ", and {given.finding.name} {given.voice.title}" } else { "" }
 
   // A link at the top of a view would be made as HTML, which an SVG doesn't draw.
   <g>
     <a
       href="#day-{today.day}"
-      aria-label="Day {today.day}: you followed {followed.author.title}{disguise}"
+      aria-label="Day {today.day}: you followed {followed.author.title}{disguise}{doubt}"
     >
       <rect class="column" x={day * column_width} width={column_width} height="176" rx="10"/>
       <Egg day={day} said={followed} was_followed={true}/>
       <Egg day={day} said={turn.offer.suggestion(turn.pick.opposite())} was_followed={false}/>
       <text x={column_of(day)} y="88">{today.day}</text>
+      if answer is some(given) { <DoubtMark day={day} answer={given}/> }
     </a>
   </g>
 }
@@ -82,5 +98,17 @@ view Egg(day: Int, said: Suggestion, was_followed: Bool) {
       }
     </g>
     <use class="outline" href="#shell"/>
+  </g>
+}
+
+// It's at the outer end of the doubted egg, clear of the route and the days' numbers.
+view DoubtMark(day: Int, answer: Answer) {
+  y = row_of(answer.voice) + (if answer.voice == :blood { -40 } else { 40 })
+
+  <g transform="translate({column_of(day)} {y})">
+    <g class="doubt-mark {answer.finding.name}">
+      <circle r="13"/>
+      <Icon name={emblem(answer.finding)} x="-9" y="-9" width="18" height="18"/>
+    </g>
   </g>
 }

@@ -63,5 +63,9 @@ view Figures(count: Tally) {
     <div class="voice-blood"><dt>"Followed Blood"</dt><dd>{count.blood}</dd></div>
     <div class="voice-reed"><dt>"Followed Reed"</dt><dd>{count.reed}</dd></div>
     <div><dt>"Disguises that worked"</dt><dd>"{count.fooled} of {count.disguises}"</dd></div>
+    <div>
+      <dt>"Doubts that were right"</dt>
+      <dd>if count.doubts == 0 { "none used" } else { "{count.catches} of {count.doubts}" }</dd>
+    </div>
   </dl>
 }

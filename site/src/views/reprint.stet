@@ -1,14 +1,14 @@
 // The whole life again, with every suggestion tinted by its true author.
 import icons { Icon }
 import ../rules/life { Life }
-import ../rules/reckoning { Loan, loans }
+import ../rules/reckoning { Answer, Loan, answer_on, loans }
 import ../rules/scene { Chapter, Stance }
 import ../rules/suggestion { Suggestion, Turn }
 import ../story/story { scenes }
 import ./clutch { Clutch }
 import ./name { Name }
 import ./toolbar
-import ./unmasking { MarkedWords, Notes }
+import ./unmasking { MarkedWords, Notes, Reply }
 
 pub view Reprint(life: Life) {
   <section class="reprint" id="reprint" aria-labelledby="reprint-title">
@@ -19,7 +19,7 @@ pub view Reprint(life: Life) {
         "underlined in their owner’s color, and beneath them is what it was really after."
       </p>
     </header>
-    <Clutch turns={life.turns}/>
+    <Clutch life={life}/>
     for chapter in Chapter.all {
       <h3 class="eyebrow">"{chapter.numeral}. {chapter.title}"</h3>
       for day, turn in life.turns key day {
@@ -49,6 +49,7 @@ view Entry(life: Life, day: Int, turn: Turn) {
           said={turn.offer.suggestion(stance)}
           loans={loans(life, day, stance)}
           was_followed={stance == turn.pick}
+          answer={if turn.doubt == stance { answer_on(life, day) } else { none }}
         />
       }
     </div>
@@ -56,7 +57,7 @@ view Entry(life: Life, day: Int, turn: Turn) {
   </article>
 }
 
-view Unmasked(said: Suggestion, loans: List<Loan>, was_followed: Bool) {
+view Unmasked(said: Suggestion, loans: List<Loan>, was_followed: Bool, answer: Answer?) {
   <div class="slip tinted voice-{said.author.name}" class.followed={was_followed}>
     <div class="byline">
       <Name voice={said.author}/>
@@ -65,6 +66,7 @@ view Unmasked(said: Suggestion, loans: List<Loan>, was_followed: Bool) {
       }
     </div>
     <p class="words"><MarkedWords said={said}/></p>
+    if answer is some(given) { <Reply answer={given}/> }
     <Notes said={said} loans={loans} has_links={true}/>
   </div>
 }
