@@ -1,5 +1,5 @@
 #!/usr/bin/env python3
-"""A reader whose browser is killed finds the same life, at the same place, when it starts again."""
+"""A reader whose browser is killed finds the same life, place and doubt when it starts again."""
 import time
 
 from support.page import open_device
@@ -11,6 +11,7 @@ with open_device() as start_browser:
         for stance in ["wait", "wait", "dare", "wait", "dare"]:
             page.click(f"#choose-{stance}", until="#outcome")
             page.click("#outcome button", until=".choices")
+        page.click("#doubt-wait", until="#answer")
         shown = page.texts(".passage")
 
         # The reader gets a few lines into the day. Chromium takes five seconds or more to write
@@ -19,4 +20,5 @@ with open_device() as start_browser:
 
     with start_browser() as page:
         page.wait_for("[aria-label='5 of 13 choices made']")
+        page.wait_for("#answer")
         assert page.texts(".passage") == shown

@@ -1,15 +1,16 @@
-// A saved life outlasts a new release. Only its seed, picks and guess are saved, so all that
-// decides its suggestions has to stay as it is: the phrases and their order, the deeds, each day's
-// sides and reasons, and every throw of the dice.
+// A saved life outlasts a new release. Only its seed, picks, doubts and guess are saved, so all
+// that decides its suggestions has to stay as it is: the phrases and their order, the deeds, each
+// day's sides and reasons, what's struck off and restored, and every throw of the dice.
 //
 // If a test here fails, don't update its answers. Undo the edit, or give it to newly hatched lives
 // only, by a new field in Bookmark that the bookmarks below don't have.
 import fnv
 import json
-import test_tabs { css }
-import ./helpers { open_after }
+import test_tabs { css, open_tab }
+import ./helpers { heading, open_after, play }
 import ./rules/bookmark { Bookmark }
 import ./rules/life { Life }
+import ./rules/reckoning { answer_on }
 import ./rules/suggestion { Suggestion }
 
 // The bookmark is spelled out as browsers hold it, so that it can't gain a field when Bookmark
@@ -86,4 +87,93 @@ test "saved lives would change if the page gave days 4 and 8 other refrains" wit
   tab.click("Go on")
   tab.click(css("#choose-wait"))
   expect tab.texts(css(".reasons")).join("").ends_with("South is waiting.")
+}
+
+test "a life that was saved before there were doubts has three, and reads as it did"
+    with test_tabs {
+  set_time_limit(120s)
+  tab = open_tab("/")
+  tab.store(
+    :unsent,
+    "bookmark",
+    `{"seed":1,"picks":["dare","dare","wait"],"is_lingering":false,"guess":null}`,
+  )
+  tab.reload()
+  expect heading(tab) == "Three days of rain"
+  for day in 3..13 {
+    expect tab.texts(css(".doubts-left")) == ["3 doubts left"]
+    for i, shown in tab.texts(css(".slip")) { expect one_life[2 * day + i].ends_with(": {shown}") }
+    play(tab, "w")
+  }
+
+  tab.click("Mostly Blood")
+  expect heading(tab) == "You fly with the cuckoos"
+  expect tab.texts(css(".tally dd")).last() == "none used"
+}
+
+// This one is spelled out too. A capital is a doubt, so "Dw" doubts the dare and then waits.
+fn reopen_with_doubts(seed: u32, letters: Str) -> Life {
+  var picks = List<Text>(), doubts = List<Text>()
+  for letter in letters.bytes {
+    stance = if letter is 'd' | 'D' { `"dare"` } else { `"wait"` }
+    if letter is 'D' | 'W' {
+      doubts.push("\{\"day\":{picks.size},\"stance\":{stance}}")
+    } else {
+      picks.push(stance)
+    }
+  }
+
+  rest = "\"is_lingering\":false,\"guess\":null,\"doubts\":[{doubts.join(",")}]"
+  json.decode<Bookmark>("\{\"seed\":{seed},\"picks\":[{picks.join(",")}],{rest}}").life()
+}
+
+// What each doubt found. It leaves out the answers' wording, which may be edited.
+fn findings(life: Life) -> List<Text> {
+  var found = List<Text>()
+  for day in 0..life.turns.size {
+    if answer_on(life, day) is some(answer) {
+      found.push("{day}: {answer.voice.name} {answer.finding.name}")
+    }
+  }
+
+  found
+}
+
+test "saved lives would change if this one's doubts had other results" {
+  life = reopen_with_doubts(1, "wwdwDwWwwwDwdwww")
+  expect findings(life) == ["4: blood caught", "5: blood caught", "8: reed wronged"]
+  offered = life.turns[5..9].flat_map(turn => [turn.offer.dare, turn.offer.wait])
+  expect offered.filter(said => said.is_disguised()).map(wording) == [
+    "Blood: Dear heart, hold tight and beat your wings where you are. Nothing was ever lost by staying close. There, now.",
+    "Blood: Little one, stay on the branch and wait for greenfly. The reed that bends is standing in the morning. That’s our good bird.",
+    "Blood: My great chick, fly straight through the middle of them. The sky never gave anyone permission. We are right here.",
+    "Blood: Little one, keep to the leaves and watch her go. The reed that bends is standing in the morning. We are right here.",
+  ]
+}
+
+// These have up to three doubts each, on any days. Where one would have withdrawn the suggestion
+// that's then followed, it's left out, as in any edited bookmark.
+test "saved lives with doubts would change if their fingerprint did" {
+  set_time_limit(120s)
+  var fingerprint: u64 = 0
+  for number in 0..4096 {
+    seed = fnv.hash_32("life {number}")
+    letters = List.filled_by(13, day => {
+      doubted = [3 + number % 10, 3 + number / 10 % 10, 3 + number / 100 % 10]
+      doubt = if not doubted.has(day) {
+        ""
+      } else if (seed >> (day + 13)) & 1 == 1 {
+        "D"
+      } else {
+        "W"
+      }
+
+      "{doubt}{if (seed >> day) & 1 == 1 { "d" } else { "w" }}"
+    })
+
+    life = reopen_with_doubts(seed, letters.join(""))
+    fingerprint = fnv.hash_64((record(life) + findings(life)).join("\n"), earlier: fingerprint)
+  }
+
+  expect fingerprint == 9723665807917264686
 }
