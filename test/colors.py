@@ -14,6 +14,9 @@ RIVAL = {"B": "R", "R": "B"}
 # In the first life Blood borrows and wins, and in the second Reed does.
 LIVES = [("wwdwwwwdwwddd", "B"), ("ddwddddwddwdw", "R")]
 
+# On day 12: the doubt, the suggestion that it's about, its author, and whether it had borrowed.
+DOUBTS = [("wwdD", "dare", "B", True), ("wwdW", "wait", "R", False), ("ddwW", "wait", "R", True), ("ddwD", "dare", "B", False)]
+
 # A canvas turns any kind of CSS color into red, green, blue and opacity.
 READ_COLORS = """(selector, property) => [...document.querySelectorAll(selector)].map(element => {
   const pen = new OffscreenCanvas(1, 1).getContext("2d", { willReadFrequently: true })
@@ -58,6 +61,16 @@ def check_colors(page, setting):
         expect(".slip .name", "color", DARERS[day] + WAITERS[day])
         page.click("#choose-wait", until="#outcome")
         expect(".slip", "background-color", WAITERS[day])
+
+    # Each voice is caught once and wronged once. The other suggestion is left as it was.
+    for letters, place, author, is_caught in DOUBTS:
+        page.open_after(letters)
+        expect(".slip", "background-color", author + "?" if place == "dare" else "?" + author)
+        expect(".slip .name, .finding", "color", author * 2)
+        expect("mark", "color", RIVAL[author] * is_caught)
+        if is_caught:
+            page.click(f"#choose-{place}", until="#outcome")
+            expect(".slip", "background-color", author)
 
     for letters, family in LIVES:
         page.open_after(letters)

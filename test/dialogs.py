@@ -15,12 +15,12 @@ def style(page, selector, property, pseudo=None):
     return page.run(READ_STYLE, selector, property, pseudo)
 
 
-def check_suggestions(page, day):
-    page.open_after("w" * day)
+def check_suggestions(page, letters):
+    page.open_after(letters)
     page.click(WORDS_TAKEN, until="dialog[open]")
     for width, height in LARGE_WINDOWS:
         page.resize(width, height)
-        where = f"At {width} by {height}, on choice {day + 1},"
+        where = f"At {width} by {height}, after {letters!r},"
         [sheet] = page.run(READ_BOXES, "dialog")
         for box in page.run(READ_BOXES, "#choose-dare, #choose-wait"):
             assert box["left"] >= sheet["right"] or box["right"] <= sheet["left"], f"{where} the list covers a suggestion."
@@ -44,4 +44,8 @@ with open_page() as page:
         for button in [WORDS_TAKEN, START_OVER]:
             check_paper(page, button)
         for day in range(13):
-            check_suggestions(page, day)
+            check_suggestions(page, "w" * day)
+
+    # An answer to the dare pushes the wait down.
+    for day in range(3, 13):
+        check_suggestions(page, "wwd".ljust(day, "w") + "D")

@@ -4,10 +4,7 @@
 Several readers make the same picks in lives where the voices take different sides. With the phrases
 blanked, they must all be sent the same markup, down to each label, attribute and line of the picture.
 """
-import os
-import pathlib
-import re
-
+from support.markup import expect_alike, markup
 from support.page import open_page
 
 SEEDS = range(1, 9)
@@ -15,19 +12,6 @@ SEEDS = range(1, 9)
 # Between them, these take both deeds of every day, and reach every picture of Pip as a fledgling
 # and of the mother's short tail.
 PICKS = ["wwdwwwwdwwddd", "ddwddddwddwww", "wwwwwdwwdwwdd"]
-
-VOICES = pathlib.Path("site/src/rules/voices.stet").read_text(encoding="utf-8")
-PHRASES = re.findall(r'\| :(?:blood|reed) +\| :\w+ +\| "(.+)"', VOICES)
-assert PHRASES, "The table of phrases wasn't found."
-PHRASE = re.compile("|".join(map(re.escape, PHRASES)))
-
-
-def markup(page):
-    html = PHRASE.sub("PHRASE", page.run("() => location.href + document.documentElement.outerHTML"))
-
-    # Readers have taken different numbers of words, so rows that are otherwise alike count as one.
-    html = re.sub(r">\d+ times?<", ">TIMES<", html)
-    return re.sub(r"(<li\b(?:(?!</li>).)*</li>)\1+", r"\1", html)
 
 
 def live(page, letters, seed):
@@ -50,12 +34,9 @@ def live(page, letters, seed):
     return screens
 
 
-def expect_alike(one, other, where):
-    start = max(0, len(os.path.commonprefix([one, other])) - 100)
-    assert one == other, f"{where} differs:\n{one[start:][:200]}\n{other[start:][:200]}"
-
-
 with open_page() as page:
+    # Motion changes no markup, and drawing it is slow.
+    page.call("Emulation.setEmulatedMedia", features=[{"name": "prefers-reduced-motion", "value": "reduce"}])
     for letters in PICKS:
         first, darers, endings = None, [], set()
         for seed in SEEDS:

@@ -77,6 +77,17 @@ test "going back to the toolbar in a narrow window brings it out from under the 
   expect not tab.bounding_box("Words you took").overlaps(tab.bounding_box(css(".plate")))
 }
 
+test "the answer to a doubt takes the focus, and is in plain sight" {
+  set_time_limit(120s)
+  tab = open_at(:late_day)
+  (width, height) = each((320, 640), (700, 360))
+  tab.resize(width, height)
+  tab.press_in(css(each("#doubt-dare", "#doubt-wait")), "enter")
+  reply = tab.bounding_box(css("#answer:focus .reply"))
+  expect not reply.overlaps(tab.bounding_box(css(".plate")))
+  expect 0.0 <= reply.y and reply.y + reply.height <= F64(height)
+}
+
 test "whatever Tab or Shift+Tab reaches is in plain sight, in a window of any shape" {
   set_time_limit(120s)
   tab = open_at(each(Screen.all))

@@ -130,16 +130,17 @@ test "a double click on a doubt spends one and chooses nothing" {
   set_time_limit(120s)
   (width, height) = each((1280, 800), (360, 640))
   (button, doubt) = each(("#doubt-dare", "D"), ("#doubt-wait", "W"))
-  tab = open_after("wwd")
+  past = each("wwd", "wwdw")
+  tab = open_after(past)
   tab.resize(width, height)
   tab.focus(css(button))
   pressed = tab.bounding_box(css(button))
   tab.double_click(css(button))
-  expect tab.stored(:unsent, "bookmark") == saved("wwd{doubt}")
+  expect tab.stored(:unsent, "bookmark") == saved("{past}{doubt}")
   expect not tab.overflows_horizontally(css("html"))
 
   // This is what makes it a fair test: once it's signed, the dare has grown under the pointer.
-  if doubt == "D" and width == 1280 {
+  if past == "wwdw" and doubt == "D" and width == 1280 {
     expect tab.bounding_box(css("#choose-dare")).overlaps(pressed)
   }
 }

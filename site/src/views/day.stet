@@ -16,7 +16,8 @@ pub view Choosing(life: Life, day: Int, offer: Offer) {
     <Telling life={life} today={scenes[day]}/>
     <div class="asking">
       <p class="prompt" id="prompt">{prompt(day)}</p>
-      if day == signed_days {
+      // Once there's an answer, it needs the room.
+      if day == signed_days and life.can_doubt() {
         <p class="stakes">
           "Asking who is there spends a doubt, one a day at most. A voice caught borrowing loses "
           "those words, but an honest one withdraws, and you must follow the other."
