@@ -2,7 +2,7 @@
 import json { Json }
 import ../story/story { scenes }
 import ./doubt { Doubt }
-import ./life { Life, lived_through, replay }
+import ./life { Life, a_doubt_waits_for_its_day, lived_through, replay }
 import ./scene { Stance }
 import ./suggestion { Offer, Turn, times_followed }
 import ./voices { Voice }
@@ -58,22 +58,35 @@ pub fn Bookmark.follow(edit self, step: Step) {
   claim @seed == old @seed
   claim @picks == old @picks or (step is :choose(pick) and @picks == old @picks + [pick])
   claim match ((old self).stage(), step) {
-    (:choosing(day, _), :doubt(stance)) if (old self).life().can_doubt() => self
-        == Bookmark { ..old self, doubts: @doubts }
-      and @doubts == old @doubts + [Doubt { day, stance }]
-    (:choosing(_, _), :choose(pick)) if not (old self).life().is_withdrawn(pick) => @picks
-        == old @picks + [pick]
-      and @is_lingering
-      and @guess == old @guess
-      and @doubts == old @doubts
+    (:choosing(day, _), :doubt(stance)) if (old self).life().can_doubt() => {
+      @doubts == old @doubts + [Doubt { day, stance }]
+        and self == Bookmark { ..old self, doubts: @doubts }
+    }
+    (:choosing(_, _), :choose(pick)) if not (old self).life().is_withdrawn(pick) => {
+      @picks == old @picks + [pick]
+        and self == Bookmark { ..old self, picks: @picks, is_lingering: true }
+    }
     (:outcome(_, _), :go_on) => self == Bookmark { ..old self, is_lingering: false }
     (:guessing, :guess(voice)) => self == Bookmark { ..old self, guess: voice }
     else => self == old self
   }
 
+  // A doubt changes nothing that has been shown, and is spent on the suggestion that was asked
+  // about.
+  claim if step is :doubt(stance) {
+    before = (old self).life()
+    @life().turns == before.turns
+      and @stage() == (old self).stage()
+      and if @stage() is :choosing(_, _) and before.can_doubt() {
+        @life().doubt == stance and @life().doubts_left() == before.doubts_left() - 1
+      }
+  }
+
   match (@stage(), step) {
-    (:choosing(day, _), :doubt(stance)) if @life().can_doubt() =>
+    (:choosing(day, _), :doubt(stance)) if @life().can_doubt() => {
       @doubts.push(Doubt { day, stance })
+      proof a_doubt_waits_for_its_day(@seed, @picks, old @doubts, @doubts, Doubt { day, stance })
+    }
     (:choosing(_, _), :choose(pick)) if not @life().is_withdrawn(pick) => {
       @picks.push(pick)
       @is_lingering = true
@@ -97,15 +110,6 @@ pub proof fn a_choice_takes_what_was_shown(mark: Bookmark, pick: Stance) {
     next = after(mark, :choose(pick))
     turn = Turn { offer, pick, doubt: mark.life().doubt }
     next.life().turns == mark.life().turns + [turn] and next.stage() == :outcome(day, turn)
-  }
-}
-
-// Nor does a doubt, which is spent on the very suggestion that the reader asked about.
-pub proof fn a_doubt_changes_nothing_shown(mark: Bookmark, stance: Stance) {
-  spec next = after(mark, :doubt(stance))
-  claim next.life().turns == mark.life().turns and next.stage() == mark.stage()
-  claim if mark.stage() is :choosing(_, _) and mark.life().can_doubt() {
-    next.life().doubt == stance and next.life().doubts_left() == mark.life().doubts_left() - 1
   }
 }
 

@@ -30,6 +30,12 @@ pub fn strikes(turn: Turn, phrase: Phrase) -> Bool {
 // Whether the day would restore the phrase, were it struck: the reader followed its owner saying
 // it. Following the caught suggestion restores nothing, not even a phrase that's its author's own.
 pub fn vouches_for(turn: Turn, phrase: Phrase) -> Bool {
+  spec followed = if turn.pick == :dare { turn.offer.dare } else { turn.offer.wait }
+  claim result
+    == (followed.author == phrase.owner
+      and followed.phrases().has(phrase)
+      and turn.doubt != turn.pick)
+
   said = turn.accepted()
   turn.doubt != turn.pick and said.author == phrase.owner and said.says(phrase)
 }

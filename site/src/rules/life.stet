@@ -6,7 +6,7 @@ import ./disguise { borrows_fairly, borrows_on_time, disguise, loser }
 import ./doubt { Doubt, doubts_in, doubts_per_life }
 import ./scene { Episode, Plea, Quarrel, Scene, Stance }
 import ./suggestion { Offer, Suggestion, Turn, speak_plainly, times_followed }
-import ./voices { Voice }
+import ./voices { Phrase, Voice }
 
 // The voices sign their suggestions for this many days.
 pub const signed_days = 3
@@ -183,6 +183,29 @@ pub spec fn lived_through(seed: u32, picks: [Stance], doubts: [Doubt]) -> Life {
   life
 }
 
+// A new doubt can't reach back either. It changes nothing until its day, and then only `doubt`.
+pub proof fn a_doubt_waits_for_its_day(
+  seed: u32,
+  picks: [Stance],
+  doubts: [Doubt],
+  more: [Doubt],
+  latest: Doubt,
+) {
+  require more == doubts + [latest] and latest.day >= picks.size
+
+  spec before = lived_through(seed, picks, doubts)
+  claim before.turns.size <= picks.size
+  claim if latest.day == before.turns.size and before.can_doubt() {
+    lived_through(seed, picks, more) == Life { ..before, doubt: latest.stance }
+  }
+
+  claim if latest.day > picks.size { lived_through(seed, picks, more) == before }
+
+  if picks.size > 0 {
+    a_doubt_waits_for_its_day(seed, picks[..picks.size - 1], doubts, more, latest)
+  }
+}
+
 // The life that these picks and doubts lead to. Picks beyond the last day are ignored, and so are
 // doubts that the rules forbid.
 pub fn replay(seed: u32, picks: [Stance], doubts: [Doubt] = []) -> Life {
@@ -210,8 +233,35 @@ pub fn Life.said_on(self, day: Int, stance: Stance) -> Suggestion {
     @offer() is some(offer) and result == offer.suggestion(stance)
   }
 
+  claim borrows_fairly(result, @turns[..day])
+
   if day < @turns.size { return @turns[day].offer.suggestion(stance) }
   (@offer() else panic("a life with a day to decide has an offer")).suggestion(stance)
+}
+
+// A catch is never for nothing. This doesn't go by is_struck, so it would catch a slip there: a
+// phrase that was caught is borrowed again only once the reader has had it from its owner.
+pub proof fn caught_words_stay_lost(
+  life: Life,
+  caught: Int,
+  later: Int,
+  stance: Stance,
+  phrase: Phrase,
+) {
+  require 0 <= caught < later and life.has_reached(later)
+  claim if life.turns[caught].doubt is some(doubted) {
+    thief = life.said_on(caught, doubted)
+    again = life.said_on(later, stance)
+    if thief.says(phrase)
+        and again.says(phrase)
+        and thief.author != phrase.owner
+        and again.author != phrase.owner {
+      any day in caught..later {
+        life.turns[day].accepted().author == phrase.owner
+          and life.turns[day].accepted().says(phrase)
+      }
+    }
+  }
 }
 
 // Which of a day's suggestions the reader doubted, if either.

@@ -26,7 +26,8 @@ pub fn tally(turns: [Turn]) -> Tally {
     turn => turn.accepted().is_disguised()
       or turn.offer.suggestion(turn.pick.opposite()).is_disguised()
   )
-  claim result.fooled == turns.count(turn => turn.accepted().is_disguised() and turn.doubt != turn.pick)
+  claim result.fooled
+    == turns.count(turn => turn.accepted().is_disguised() and turn.doubt != turn.pick)
   claim result.doubts == turns.count(turn => turn.doubt is not none)
   claim result.catches == turns.count(
     turn => (turn.doubt == :dare and turn.offer.dare.is_disguised())
@@ -43,7 +44,9 @@ pub fn tally(turns: [Turn]) -> Tally {
     ),
     fooled: turns.count(turn => turn.accepted().is_disguised() and turn.doubt != turn.pick),
     doubts: doubts_in(turns),
-    catches: turns.count(turn => turn.doubt is some(stance) and turn.offer.suggestion(stance).is_disguised()),
+    catches: turns.count(
+      turn => turn.doubt is some(stance) and turn.offer.suggestion(stance).is_disguised()
+    ),
   }
 }
 
@@ -233,7 +236,11 @@ pub fn caught_on(life: Life, phrase: Phrase) -> Int? {
     and offer.suggestion(stance).says(phrase)
     and phrase.owner != offer.suggestion(stance).author
   claim (result is not none) == (is_caught_today or is_struck(phrase, life.turns))
-  claim if is_caught_today { result == life.turns.size } else { result == struck_on(phrase, life.turns) }
+  claim if is_caught_today {
+    result == life.turns.size
+  } else {
+    result == struck_on(phrase, life.turns)
+  }
 
   today = life.turns.size
   if life.doubt is some(stance) and life.said_on(today, stance).borrows(phrase) { return today }

@@ -43,7 +43,9 @@ pub view Clutch(life: Life) {
         <clipPath id="inside-shell"><use href="#shell"/></clipPath>
       </defs>
       <polyline class="route" points={route(turns)}/>
-      for day, turn in turns key day { <Column day={day} turn={turn} answer={answer_on(life, day)}/> }
+      for day, turn in turns key day {
+        <Column day={day} turn={turn} answer={answer_on(life, day)}/>
+      }
     </svg>
     <Name voice={:reed}/>
     <figcaption>

@@ -65,7 +65,9 @@ view Figures(count: Tally) {
     <div><dt>"Disguises that worked"</dt><dd>"{count.fooled} of {count.disguises}"</dd></div>
     <div>
       <dt>"Doubts that were right"</dt>
-      <dd>if count.doubts == 0 { "none used" } else { "{count.catches} of {count.doubts}" }</dd>
+      <dd>
+        if count.doubts == 0 { "none used" } else { "{count.catches} of {count.doubts}" }
+      </dd>
     </div>
   </dl>
 }

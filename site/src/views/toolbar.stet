@@ -73,7 +73,9 @@ view WordsTaken(life: Life, on.close) {
           }
         </p>
         <ul>
-          for word in words { <Word word={word} caught={caught_on(life, word.phrase)}/> }
+          for word in words {
+            <Word word={word} caught={caught_on(life, word.phrase)}/>
+          }
         </ul>
       }
     </div>
