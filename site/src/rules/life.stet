@@ -214,11 +214,7 @@ pub fn replay(seed: u32, picks: [Stance], doubts: [Doubt] = []) -> Life {
   claim result == lived_through(seed, picks, doubts)
 
   var life = Life(seed)
-  for done, pick in picks {
-    invariant life == lived_through(seed, picks[..done], doubts)
-
-    life.relive(pick, doubts)
-  }
+  for pick in picks { life.relive(pick, doubts) }
 
   life
 }
