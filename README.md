@@ -3,15 +3,17 @@
 An illustrated story in thirteen choices. You are a cuckoo raised by warblers, with two advisers:
 **Blood**, which came with you in the egg, and **Reed**, which is taught by the birds who feed you.
 After three choices they stop giving their names, and the one that you ignore begins to use the
-other's words. The ending tells you which family you fly with, and reprints your life with every
-suggestion tinted by its true author and every borrowed phrase traced to the day that you took it.
+other's words. Three times in a life you may call one out, at a risk. The ending tells you which family
+you fly with, and reprints your life with every suggestion tinted by its true author and every borrowed
+phrase traced to the day that you took it.
 
 Click a suggestion to follow it, or press 1 or 2, and then Enter to go on. If a button has the focus,
-Enter presses that instead. "Words you took" lists all that a voice could have learned so far. In a
-wide window it opens over the picture, so that you can check both suggestions against it.
+Enter presses that instead, and Tab reaches "Who's there?". "Words you took" lists all that a voice
+could have learned so far, and marks what's struck off. In a wide window it opens over the picture, so
+that you can check both suggestions against it.
 
 The browser keeps your place, even if it crashes, and all of its tabs share one life. If another tab
-has moved on, a choice or a "Forget this life" isn't acted on, and the page catches up instead.
+has moved on, a choice, a doubt or a "Forget this life" isn't acted on, and the page catches up instead.
 
     stet run --watch       # serves it at http://127.0.0.1:8080
     stet test
@@ -51,6 +53,8 @@ These were decided here.
 
 - "Following the caught suggestion restores nothing" is taken at its word. Rarely, a caught voice is
   also saying a struck phrase of its own, and that stays struck too.
+- The doubts that are left are shown beside each choice from the fourth on. Day 12's explanation
+  makes way for the answer if you doubt that day.
 - A wronged voice keeps its motive to itself until the reprint, which gives every motive.
 - A disguise that you follow because you wronged the other voice counts as one that worked.
 - If a bookmark has been edited to hold a doubt that the rules forbid, or one that would withdraw the
@@ -67,7 +71,8 @@ suggestions must give them to newly hatched lives only. Tellings, outcomes, moti
 wording of the voices' answers may be edited freely.
 
 A life that was saved before there were doubts has all three. Up to and including the day of its first
-catch, a life has the suggestions that it would have had without doubting.
+catch, a life has the suggestions that it would have had without doubting. A version from before
+doubts, whether rolled back to or still open in a tab, drops a life's doubts when it next saves.
 
 ### The story agrees with itself
 
@@ -87,6 +92,7 @@ These hold for every life, whatever you choose. The first three are the brief's.
 **What the voices say** (site/src/rules/life.stet and disguise.stet)
 
 - A voice says only its own phrases, or ones from a suggestion that you accepted on an earlier day.
+- A struck phrase is never borrowed until it's restored.
 - Disguise never changes the deed, and a reason for waiting is never given for daring, or the other
   way round.
 - Each suggestion has one author, the day's two have different ones, and no choice of yours affects
@@ -97,11 +103,21 @@ These hold for every life, whatever you choose. The first three are the brief's.
 - The loser, in a tie too, is the voice described above. It borrows each of the three phrases just
   when that says it does.
 
+**Doubts** (life.stet, doubt.stet, bookmark.stet and reckoning.stet)
+
+- No life has more than three doubts, two in a day or one before the fourth choice, and none follows a
+  withdrawn suggestion. Within those limits, any suggestion can be doubted before you choose.
+- An answer names the true author, and says "caught" just when a phrase was borrowed. A suggestion is
+  withdrawn just when it was wronged. No line is given twice in a life.
+- A doubt is spent on the suggestion that you asked about, and changes neither that day's offer nor an
+  earlier one. No doubt affects any day's authors or deeds.
+- Phrases are struck off and restored just as described above.
+
 **Your way through the story** (bookmark.stet)
 
 - The offer that the page is given is the life's own. Choosing records that very offer and your pick,
   and rewords no earlier day.
-- Each step is taken when it's due, and does nothing at any other time.
+- Each step is taken when it's due and allowed, and does nothing at any other time.
 - The ending comes only after the last choice. Whatever you guess, your family is that of the voice
   that you followed strictly more often.
 - Any bookmark that can be read has a place in the story, and finding it never panics.
@@ -109,16 +125,20 @@ These hold for every life, whatever you choose. The first three are the brief's.
 **What's counted and traced** (reckoning.stet)
 
 - The ending's figures count the days on which you followed Blood, followed Reed, were offered a
-  disguise and followed one.
-- Every borrowed phrase, and no other, is traced to the first day that you accepted it, and tracing
-  it never panics. On that day you really did follow the voice that it was borrowed from.
+  disguise, followed one that you hadn't caught, doubted, and doubted rightly.
+- Every borrowed phrase, and no other, is traced to its latest restoring before the loan, or else to
+  the first day that you accepted it, and tracing it never panics. On that day you really did follow
+  the voice that it was borrowed from.
 - "Words you took" has just the phrases that you accepted, in disguise or not, each once with its
   count. The commonest come first, and ties are in the order that you accepted them, so the list
   depends on no author. A phrase on offer that it doesn't list is its speaker's own.
+- A phrase is marked there just while it's struck off, with the day of its latest catch. A marked
+  phrase on offer is its speaker's own, except in the suggestion that has just been caught with it.
 
 **What's saved** (saving.stet)
 
-- No request loses a life, a choice or a guess, except one to forget the very bookmark that's saved.
+- No request loses a life, a choice, a doubt or a guess, except one to forget the very bookmark
+  that's saved.
 - A request is granted just when the bookmark that it names is the saved one, and otherwise changes
   nothing.
 
@@ -136,44 +156,50 @@ text and the table of phrases as given.
 
 ### Only tested
 
-- That a button shows the deed that it takes, and that the four endings, the reprint, its chart, the
-  figures and "Words you took" show what the rules worked out.
+- That a button shows the deed that it takes, and that a doubt's answer, the four endings, the reprint,
+  its chart, the figures and "Words you took" show what the rules worked out.
 - That nothing but the phrases gives an author away from the fourth choice until the ending.
   test/hidden_authors.py makes the same picks in lives whose sides differ, 24 in all. With the
   phrases blanked, every screen's whole markup has to be the same, picture included. That leaves out
   the length, counts and order of "Words you took", which are proved above.
-- That Blood is painted red and Reed blue-green, on the cover, the signed days, the ending, the chart
-  and the reprint. test/colors.py reads the colors that Chromium computes, in light mode, dark mode and
-  print. It doesn't look at pixels.
+- That a doubt gives no other suggestion's author away. test/hidden_after_doubts.py compares 24 more
+  lives in the same way, on the day of a doubt, in its outcome and on the next day. It leaves out the
+  doubted suggestion, its answer and "Words you took".
+- That Blood is painted red and Reed blue-green, on the cover, the signed days, a doubted suggestion,
+  the ending, the chart and the reprint. test/colors.py reads the colors that Chromium computes, in light
+  mode, dark mode and print. It doesn't look at pixels.
 - That saved lives keep their suggestions. site/src/saved_lives.tests has one life word for word, and a
-  fingerprint of 8,192 more: one for each way to pick, each with its own seed. If it fails, the edit
-  is at fault, so don't update its answers.
+  fingerprint of 8,192 more: one for each way to pick, each with its own seed. Another covers 4,096
+  lives with doubts. If any of these fails, the edit is at fault, so don't update its answers.
+- That doubting changes no later suggestion until a catch, and that no answer has a phrase in it that
+  could be borrowed.
 - That the pictures agree with the story. test/pictures.py measures every day's, before and after
-  either choice: whether you're perched or flying, what touches your head, how much of Pip shows on a
-  laptop and a phone, and each warbler's tail.
+  either choice: whether you're perched or flying, what touches your head, whether your beak is turned
+  to your mother's food, how much of Pip shows on a laptop and a phone, and each warbler's tail.
 - That a sentence which recalls an earlier day opens with "he" or "she" only if the day has such a bird.
 - That "Words you took" neither covers nor dims a suggestion in four windows from 1280 by 800 up, and
   that dialogs have the page's colors in light and dark mode (test/dialogs.py).
 - That sides differ between lives, and that every reader meets a disguise by the sixth choice.
 - Reloading, two tabs, a tab that has fallen behind, a damaged or full storage, double clicks, the
   keys and a small phone.
-- That your place outlasts a killed browser (test/crash.py), and that a life saved by an earlier
-  version carries on.
+- That your place and your doubt outlast a killed browser (test/crash.py), and that a life saved by an
+  earlier version carries on.
 - That a press moves the focus to what's new or else leaves it alone, and that tabbing never leaves
   it under the picture.
 
 Nothing else checks that the prose is true to itself, as in whether an outcome describes its deed,
-except on day 22. Whether the pictures, dark mode and the print styles look good, and whether Pip is
-easy to tell from her parents, was checked only by eye.
+except on day 22, or whether an answer's wording suits what the doubt found. Whether the pictures, dark
+mode and the print styles look good, and whether Pip is easy to tell from her parents, was checked only
+by eye.
 
 ## Where things are
 
 | In site/src | What's there |
 |-|-|
-| rules/ | The voices, disguise, a life, what's counted from it and what may be saved. It has no vars or views |
-| story/ | The thirteen days and the endings |
+| rules/ | The voices, disguise, doubts, a life, what's counted from it and what may be saved. It has no vars or views |
+| story/ | The thirteen days, the answers to a doubt and the endings |
 | views/, art/ | The pages and the SVG pictures |
-| reading.stet | The only saved state: a seed, your picks and your guess |
+| reading.stet | The only saved state: a seed, your picks, your doubts and your guess |
 
 The page uses Stet's look, icons, dialog, toasts, tooltips and shortcuts. It leaves out
 extra/diff_view, since the reprint marks whose a phrase is and doesn't compare two texts, and
