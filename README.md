@@ -9,8 +9,8 @@ phrase traced to the day that you took it.
 
 Click a suggestion to follow it, or press 1 or 2, and then Enter to go on. If a button has the focus,
 Enter presses that instead, and Tab reaches "Who's there?". "Words you took" lists all that a voice
-could have learned so far, and marks what's struck off. In a wide window it opens over the picture, so
-that you can check both suggestions against it.
+could have learned so far, says where you first took each phrase, and marks what's struck off. In a wide
+window it opens over the picture, so that you can check both suggestions against it.
 
 The browser keeps your place, even if it crashes, and all of its tabs share one life. If another tab
 has moved on, a choice, a doubt or a "Forget this life" isn't acted on, and the page catches up instead.
@@ -47,12 +47,11 @@ Where the brief was silent, these were decided here.
   next follow its owner saying it, which restores it, even on the day of the catch.
 - A loan is traced to the phrase's latest restoring before it, or else to the day that you first
   accepted it.
+- Following the caught suggestion restores nothing, not even a struck phrase that's its author's own.
 - A caught disguise counts as offered, but never as one that worked.
 
 These were decided here.
 
-- "Following the caught suggestion restores nothing" is taken at its word. Rarely, a caught voice is
-  also saying a struck phrase of its own, and that stays struck too.
 - The doubts that are left are shown beside each choice from the fourth on. Day 12's explanation
   makes way for the answer if you doubt that day.
 - A wronged voice keeps its motive to itself until the reprint, which gives every motive.
@@ -60,7 +59,30 @@ These were decided here.
 - If a bookmark has been edited to hold a doubt that the rules forbid, or one that would withdraw the
   suggestion that was followed, the life keeps its picks and leaves that doubt out.
 
+## Where you took each phrase
+
+- Under each phrase, "Words you took" gives the first day on which you followed a suggestion with it
+  in, and that suggestion's author, as in "First from Reed, day 1".
+- Taking the phrase again, striking it off and restoring it leave that line alone. So after a restoring,
+  the reprint may trace a loan to a later day than the list gives.
+
+**One part departs from the ticket,** which asks for the name at once. That would tell you who made an
+unsigned suggestion as soon as you had followed it, with no doubt spent, and spoil the guess. So the
+rule below about authors comes first.
+
+- If the suggestion was unsigned, the line reads "First from an unnamed voice, day 22" until the ending,
+  which comes after your guess. Then it has the name.
+- The name is there at once if the suggestion was signed: on days 1, 4 and 8, or because you caught it
+  and followed it anyway.
+- The list makes no deductions for you. Doubting that day's other suggestion doesn't add the name, and
+  nor does a later catch that traces a loan to that day.
+
 ## The rules that it keeps
+
+### Authors stay hidden
+
+Until the ending, only the phrases and the answers to your doubts give away an unsigned suggestion's
+author.
 
 ### What a release may change
 
