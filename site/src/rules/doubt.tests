@@ -2,7 +2,7 @@ import random
 import ../helpers { bookmark_after }
 import ./bookmark { Bookmark }
 import ./life { Life, replay }
-import ./reckoning { answer_on, loans }
+import ./reckoning { Origin, answer_on, loans, origin_of }
 import ./suggestion { Offer }
 
 fn lived(letters: Str, seed: u32 = 1) -> Life { bookmark_after(letters, seed: seed).life() }
@@ -101,6 +101,42 @@ test "striking, restoring and tracing agree with a plain ledger" {
 
   // This is what makes it a fair test: the rare cases did come up.
   expect caught_again > 0 and own_words_left_struck > 0
+}
+
+test "a restoring moves a phrase's later loans, but not its origin" {
+  life = lived("wwdwDwww")
+  expect loans(life, 7, :dare).any(loan => loan.phrase == :great_chick and loan.source == 4)
+  expect origin_of(:great_chick, life, false) == Origin { day: 1, voice: :reed }
+}
+
+// A phrase's line is written once, when it's first taken, and every later day has to agree with it.
+test "origins agree with a plain ledger, and name only the signed until the ending" {
+  set_time_limit(120s)
+  var named_by_catch = 0, unnamed_despite_doubt = 0
+  for seed in 0..300 {
+    life = doubter(u32(seed))
+    var so_far = Life(u32(seed)), shown = Map<Phrase, Origin>()
+    for day, turn in life.turns {
+      if turn.doubt is some(stance) { so_far.call_out(stance) }
+      so_far.choose(turn.pick)
+      for phrase in turn.offer.suggestion(turn.pick).phrases() {
+        if shown.has(phrase) { continue }
+        is_signed = day < 3 or turn.doubt == turn.pick
+        shown[phrase] = Origin { day, voice: if is_signed { phrase.owner } else { none } }
+        if turn.doubt == turn.pick { named_by_catch += 1 }
+        if turn.doubt == turn.pick.opposite() { unnamed_despite_doubt += 1 }
+      }
+
+      for phrase in Phrase.all { expect origin_of(phrase, so_far, false) == shown.get(phrase) }
+    }
+
+    for phrase, origin in shown {
+      expect origin_of(phrase, life, true) == Origin { ..origin, voice: phrase.owner }
+    }
+  }
+
+  // This is what makes it a fair test: phrases were first taken after both kinds of doubt.
+  expect named_by_catch > 0 and unnamed_despite_doubt > 0
 }
 
 test "up to and including the day of its first catch, a life reads as if it had no doubts" (

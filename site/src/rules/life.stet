@@ -267,6 +267,13 @@ pub fn Life.doubt_on(self, day: Int) -> Stance? {
   if day < @turns.size { @turns[day].doubt } else { @doubt }
 }
 
+// Whether a suggestion bears its author's name before the ending.
+pub fn Life.is_signed(self, day: Int, stance: Stance) -> Bool {
+  require @has_reached(day)
+
+  day < signed_days or @doubt_on(day) == stance
+}
+
 // What the reader did in an episode, or none if it's still to come.
 pub fn Life.pick_in(self, episode: Episode) -> Stance? { @turns.get(Int(episode))?.pick }
 

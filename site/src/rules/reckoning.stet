@@ -228,6 +228,17 @@ pub proof fn unlisted_words_come_from_their_owner(life: Life, stance: Stance, ph
   }
 }
 
+// The day on which the reader first took a phrase, and who said it, if they may know that yet.
+pub data Origin { day: Int, voice: Voice? }
+
+// Naming the author of an unsigned suggestion would give it away, so that waits for the ending.
+pub fn origin_of(phrase: Phrase, life: Life, is_ending: Bool) -> Origin? {
+  day = try life.turns.find_where(turn => turn.accepted().says(phrase))
+  turn = life.turns[day]
+  is_named = is_ending or life.is_signed(day, turn.pick)
+  Origin { day, voice: if is_named { turn.accepted().author } else { none } }
+}
+
 // The day of the catch for which "Words you took" marks a phrase as struck off. Today's counts at
 // once.
 pub fn caught_on(life: Life, phrase: Phrase) -> Int? {

@@ -48,7 +48,7 @@ view Option(life: Life, day: Int, stance: Stance, said: Suggestion) {
       disabled={is_withdrawn}
       on.click={reading.follow(:choose(stance))}
     >
-      <Slip said={said} is_signed={day < signed_days or is_doubted}/>
+      <Slip said={said} is_signed={life.is_signed(day, stance)}/>
       if not is_withdrawn {
         <span class="key" aria-hidden="true"><KeyCaps keys={key_for(stance)}/></span>
       }
@@ -85,7 +85,7 @@ pub view Outcome(life: Life, day: Int, turn: Turn) {
   <article class="passage settled">
     <Telling life={life} today={scenes[day]}/>
     <p class="prompt">"You listened to this."</p>
-    <Slip said={turn.accepted()} is_signed={day < signed_days or turn.doubt == turn.pick}/>
+    <Slip said={turn.accepted()} is_signed={life.is_signed(day, turn.pick)}/>
     <div class="outcome" id="outcome" tabindex="-1">
       <p>{turn.accepted().deed.outcome}</p>
       <button class="primary onward" on.click={reading.follow(:go_on)}>
