@@ -23,7 +23,9 @@ view Page() {
     <div class="spread">
       <div class="plate"><Picture/></div>
       <div class="leaf">
-        if reading.mark is some(mark) { <Toolbar life={mark.life()}/> }
+        if reading.mark is some(mark) {
+          <Toolbar life={mark.life()} is_ending={mark.stage() is :ending(_, _)}/>
+        }
         <Passage/>
       </div>
     </div>

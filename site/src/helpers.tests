@@ -51,6 +51,14 @@ pub fn play(tab: BrowserTab, letters: Str) {
 
 pub fn heading(tab: BrowserTab) -> Text { tab.texts(css("h1")).join("|") }
 
+// Opens "Words you took", reads some part of it, and closes it.
+pub fn words_taken(tab: BrowserTab, selector: Str) -> List<Text> {
+  tab.click("Words you took")
+  rows = tab.texts(css("dialog {selector}"))
+  tab.click("Close")
+  rows
+}
+
 // With seed 1, the voice that urges the dare on each day is B B R B B R R B R R B R B. So this
 // reader follows Reed five times, Blood six times, and then Reed and Blood.
 pub const turncoat = "wwdwwwwdwwddd"

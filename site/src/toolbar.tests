@@ -1,5 +1,5 @@
-import test_tabs { BrowserTab, css, open_tab }
-import ./helpers { heading, open_after, play, saved, turncoat }
+import test_tabs { css, open_tab }
+import ./helpers { heading, open_after, play, saved, turncoat, words_taken }
 
 with test_tabs
 
@@ -13,16 +13,16 @@ test "the words taken are counted, with none from a suggestion that was turned d
   play(tab, "wwdw")
   tab.click("Words you took")
   expect tab.texts(css("dialog li")) == [
-    "Dear heart 2 times",
-    "The reed that bends is standing in the morning. 2 times",
-    "There is enough, if nobody snatches. 1 time",
-    "We are right here. 1 time",
-    "My great chick 1 time",
-    "That’s our good bird. 1 time",
-    "Little one 1 time",
-    "Brave is only love with its feathers up. 1 time",
-    "Home will keep. 1 time",
-    "There, now. 1 time",
+    "Dear heart 2 times First from Reed, day 1",
+    "The reed that bends is standing in the morning. 2 times First from Reed, day 4",
+    "There is enough, if nobody snatches. 1 time First from Reed, day 1",
+    "We are right here. 1 time First from Reed, day 1",
+    "My great chick 1 time First from Reed, day 4",
+    "That’s our good bird. 1 time First from Reed, day 4",
+    "Little one 1 time First from Reed, day 8",
+    "Brave is only love with its feathers up. 1 time First from Reed, day 8",
+    "Home will keep. 1 time First from Reed, day 8",
+    "There, now. 1 time First from an unnamed voice, day 12",
   ]
 }
 
@@ -30,23 +30,23 @@ test "words count when they're accepted from a voice in disguise" {
   tab = open_after(turncoat)
   tab.click("Words you took")
 
-  // Eighteen of these were Blood speaking in Reed's words.
+  // Eighteen of these were Blood speaking in Reed's words. The guess is still to come.
   expect tab.texts(css("dialog li")) == [
-    "Dear heart 4 times",
-    "We are right here. 4 times",
-    "My great chick 4 times",
-    "The reed that bends is standing in the morning. 4 times",
-    "Little one 4 times",
-    "There, now. 4 times",
-    "That’s our good bird. 3 times",
-    "Brave is only love with its feathers up. 3 times",
-    "Nothing was ever lost by staying close. 3 times",
-    "There is enough, if nobody snatches. 1 time",
-    "Home will keep. 1 time",
-    "Every beakful we brought you was for this. 1 time",
-    "Stranger 1 time",
-    "No one is coming to do it for you. 1 time",
-    "Never say sorry. 1 time",
+    "Dear heart 4 times First from Reed, day 1",
+    "We are right here. 4 times First from Reed, day 1",
+    "My great chick 4 times First from Reed, day 4",
+    "The reed that bends is standing in the morning. 4 times First from Reed, day 4",
+    "Little one 4 times First from Reed, day 8",
+    "There, now. 4 times First from an unnamed voice, day 12",
+    "That’s our good bird. 3 times First from Reed, day 4",
+    "Brave is only love with its feathers up. 3 times First from Reed, day 8",
+    "Nothing was ever lost by staying close. 3 times First from an unnamed voice, day 17",
+    "There is enough, if nobody snatches. 1 time First from Reed, day 1",
+    "Home will keep. 1 time First from Reed, day 8",
+    "Every beakful we brought you was for this. 1 time First from an unnamed voice, day 76",
+    "Stranger 1 time First from an unnamed voice, day 88",
+    "No one is coming to do it for you. 1 time First from an unnamed voice, day 88",
+    "Never say sorry. 1 time First from an unnamed voice, day 88",
   ]
 }
 
@@ -58,19 +58,13 @@ test "words that tie are in the order that they were heard, and aren't grouped b
     == ["Stranger", "My great chick", "Changeling"]
 }
 
-fn words_taken(tab: BrowserTab, selector: Str) -> List<Text> {
-  tab.click("Words you took")
-  rows = tab.texts(css("dialog {selector}"))
-  tab.click("Close")
-  rows
-}
-
 test "a catch marks its phrase at once, and leaves the counts and the order alone" {
   tab = open_after("wwd")
   before = words_taken(tab, "li")
   play(tab, "D")
   for _ in 0..2 {
-    expect words_taken(tab, ".struck") == ["My great chick 1 time struck off on day 12"]
+    expect words_taken(tab, ".struck")
+      == ["My great chick 1 time First from Reed, day 4 struck off on day 12"]
     expect words_taken(tab, "li").map(row => row.replace(" struck off on day 12", "")) == before
     expect words_taken(tab, "p").join("").contains("What is struck off cannot be borrowed again")
     tab.reload()
@@ -84,8 +78,8 @@ test "a wronged voice has nothing struck off" {
 test "following its owner restores a phrase at once, and following the caught voice doesn't" {
   tab = open_after("wwdwD")
   expect words_taken(tab, ".struck") == [
-    "My great chick 1 time struck off on day 17",
-    "Brave is only love with its feathers up. 1 time struck off on day 17",
+    "My great chick 1 time First from Reed, day 4 struck off on day 17",
+    "Brave is only love with its feathers up. 1 time First from Reed, day 8 struck off on day 17",
   ]
   if each(true, false) {
     tab.click(css("#choose-wait"))
@@ -93,8 +87,8 @@ test "following its owner restores a phrase at once, and following the caught vo
   } else {
     tab.click(css("#choose-dare"))
     expect words_taken(tab, ".struck") == [
-      "My great chick 2 times struck off on day 17",
-      "Brave is only love with its feathers up. 2 times struck off on day 17",
+      "My great chick 2 times First from Reed, day 4 struck off on day 17",
+      "Brave is only love with its feathers up. 2 times First from Reed, day 8 struck off on day 17",
     ]
   }
 }

@@ -16,11 +16,14 @@ READ_MARKUP = """without => {
 
 
 def markup(page, without=":not(*)"):
-    html = PHRASE.sub("PHRASE", page.run(READ_MARKUP, without))
+    return PHRASE.sub("PHRASE", page.run(READ_MARKUP, without))
 
-    # Readers have taken different numbers of words, so rows that are otherwise alike count as one.
-    html = re.sub(r">\d+ times?<", ">TIMES<", html)
-    return re.sub(r"(<li\b(?:(?!</li>).)*</li>)\1+", r"\1", html)
+
+def rows(page, selector):
+    """Each row's phrase, and its markup without that phrase and its count."""
+    for html in page.run("it => [...document.querySelectorAll(it)].map(e => e.outerHTML)", selector):
+        [phrase] = PHRASE.findall(html)
+        yield phrase, re.sub(r">\d+ times?<", ">TIMES<", html.replace(phrase, "PHRASE"))
 
 
 def expect_alike(one, other, where):

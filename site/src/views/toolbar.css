@@ -23,6 +23,8 @@ li { display: grid; grid-template-columns: 1fr auto; align-items: baseline; gap:
 q { font-style: italic }
 .struck q { text-decoration: line-through 1px }
 small { color: var(--faint-ink); font: 0.78rem var(--font-labels); white-space: nowrap }
+.origin { grid-column: 1 / -1; white-space: normal }
+.origin b { color: var(--voice) }
 
 @media print {
   .toolbar { display: none }

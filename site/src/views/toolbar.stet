@@ -4,10 +4,10 @@ import icons { Icon }
 import widgets/dialog
 import ../reading
 import ../rules/life { Life }
-import ../rules/reckoning { Persuader, caught_on, persuaders }
+import ../rules/reckoning { Origin, Persuader, caught_on, origin_of, persuaders }
 import ../story/story { scenes }
 
-pub view Toolbar(life: Life) {
+pub view Toolbar(life: Life, is_ending: Bool) {
   var shows_words = false
 
   <div class="toolbar">
@@ -26,7 +26,7 @@ pub view Toolbar(life: Life) {
       <Icon name={icons.rotate_ccw}/>
     </button>
     if @shows_words {
-      <WordsTaken life={life} on.close={@shows_words = false}/>
+      <WordsTaken life={life} is_ending={is_ending} on.close={@shows_words = false}/>
     }
   </div>
 }
@@ -51,8 +51,8 @@ view Progress(done: Int) {
   </span>
 }
 
-// It doesn't say whose words they are, or who said them, since that's for the ending to tell.
-view WordsTaken(life: Life, on.close) {
+// It doesn't say who made an unsigned suggestion until the ending has.
+view WordsTaken(life: Life, is_ending: Bool, on.close) {
   words = persuaders(life.turns)
 
   <dialog.Sheet side={:left} class="over-plate" aria-labelledby="words-title" on.close={on.close()}>
@@ -74,7 +74,8 @@ view WordsTaken(life: Life, on.close) {
         </p>
         <ul>
           for word in words {
-            <Word word={word} caught={caught_on(life, word.phrase)}/>
+            origin = origin_of(word.phrase, life, is_ending) else panic("a listed phrase was taken")
+            <Word word={word} origin={origin} caught={caught_on(life, word.phrase)}/>
           }
         </ul>
       }
@@ -82,9 +83,18 @@ view WordsTaken(life: Life, on.close) {
   </dialog.Sheet>
 }
 
-view Word(word: Persuader, caught: Int?) {
+view Word(word: Persuader, origin: Origin, caught: Int?) {
   <li class.struck={caught is not none}>
-    <q>{word.phrase.text}</q> " " <small>{word.times.with_noun("time", "times")}</small>
+    <q>{word.phrase.text}</q> " " <small>{word.times.with_noun("time", "times")}</small> " "
+    <small class="origin">
+      "First from "
+      if origin.voice is some(voice) {
+        <b class="voice-{voice.name}">{voice.title}</b>
+      } else {
+        "an unnamed voice"
+      }
+      ", day {scenes[origin.day].day}"
+    </small>
     if caught is some(day) { " " <small>"struck off on day {scenes[day].day}"</small> }
   </li>
 }
