@@ -1,9 +1,28 @@
 #!/usr/bin/env python3
-"""Dialogs are on the page's own paper, and in a large window "Words you took" hides no suggestion."""
+"""Dialogs are on the page's own paper, and in a large window "Words you took" hides no suggestion.
+
+However long that list is, its last phrase and "Close" can be reached.
+"""
 from support.page import open_page
 
 LARGE_WINDOWS = [(1280, 800), (1280, 1600), (1920, 1080), (3440, 1440)]
 WORDS_TAKEN, START_OVER = ".toolbar > button", "[aria-label='Start over']"
+
+# The second is the longest list that seed 1 can give.
+LONG_LISTS = [("wwdwwwwdwwddd", 15), ("dddwwdwdwwdwd", 24)]
+LAPTOP_AND_PHONES = [(1280, 800), (375, 667), (320, 480)]
+
+# Scrolling takes a moment, so this waits until nothing hides the element's top or bottom.
+COMES_INTO_SIGHT = """async selector => {
+  const element = document.querySelector(selector)
+  for (const deadline = Date.now() + 10000; Date.now() < deadline; await new Promise(requestAnimationFrame)) {
+    const { x, width, top, bottom } = element.getBoundingClientRect()
+    if ([top + 2, bottom - 2].every(y => element.contains(document.elementFromPoint(x + width / 2, y)))) return true
+  }
+  return false
+}"""
+
+FITS_ACROSS = "it => [...document.querySelectorAll(it)].every(e => e.scrollWidth <= e.clientWidth)"
 
 READ_STYLE = """(selector, property, pseudo) =>
   getComputedStyle(document.querySelector(selector), pseudo).getPropertyValue(property)"""
@@ -37,6 +56,34 @@ def check_paper(page, button):
         assert seen == wanted, f"The dialog of {button} has the {property} {seen}, not {wanted}."
 
 
+def press(page, key, code, text=""):
+    for kind in ["keyDown", "keyUp"]:
+        page.call("Input.dispatchKeyEvent", type=kind, key=key, windowsVirtualKeyCode=code, text=text)
+
+
+def check_reach(page, letters, size, width, height, by_keys):
+    where = f"At {width} by {height}, after {letters!r}, by {'keys' if by_keys else 'mouse'},"
+    page.resize(width, height)
+    page.click(WORDS_TAKEN, until="dialog[open]")
+    assert len(page.texts("dialog li")) == size
+    assert page.run(FITS_ACROSS, "dialog"), f"{where} the list is too wide."
+    assert page.run(COMES_INTO_SIGHT, "dialog li")
+    if by_keys:
+        press(page, "End", 35)
+    else:
+        page.call("Input.dispatchMouseEvent", type="mouseWheel", x=100, y=300, deltaX=0, deltaY=5000)
+    for selector in ["dialog li:last-child", "[aria-label=Close]"]:
+        assert page.run(COMES_INTO_SIGHT, selector), f"{where} {selector} is out of sight."
+    if by_keys:
+        press(page, "Enter", 13, text="\r")
+    else:
+        [box] = page.run(READ_BOXES, "[aria-label=Close]")
+        middle = {"x": box["x"] + box["width"] / 2, "y": box["y"] + box["height"] / 2}
+        for kind in ["mousePressed", "mouseReleased"]:
+            page.call("Input.dispatchMouseEvent", type=kind, button="left", clickCount=1, **middle)
+    page.wait_for("body:not(:has(dialog))")
+
+
 with open_page() as page:
     for scheme in ["light", "dark"]:
         wishes = {"prefers-color-scheme": scheme, "prefers-reduced-motion": "reduce"}
@@ -49,3 +96,10 @@ with open_page() as page:
     # An answer to the dare pushes the wait down.
     for day in range(3, 13):
         check_suggestions(page, "wwd".ljust(day, "w") + "D")
+
+    for letters, size in LONG_LISTS:
+        page.open_after(letters)
+        page.click(".guess", until="#reprint")
+        for width, height in LAPTOP_AND_PHONES:
+            for by_keys in [True, False]:
+                check_reach(page, letters, size, width, height, by_keys)

@@ -16,6 +16,10 @@
 
 .words-taken { display: grid; gap: 0.75rem; font-size: 1.1rem }
 header { display: flex; align-items: center; justify-content: space-between }
+
+/* "Close" stays in sight as a long list scrolls. The offset undoes the sheet's own padding. */
+header { position: sticky; top: -1.5rem; margin-block: -0.5rem; padding-block: 0.5rem; background: var(--paper) }
+
 h2 { margin: 0; font-size: 1.6rem; font-weight: 400 }
 p { margin: 0; color: var(--faint-ink) }
 ul { margin: 0; padding: 0; list-style: none }
