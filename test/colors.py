@@ -37,6 +37,17 @@ def voice_of(color, plain):
     return "?"
 
 
+def contrast(*colors):
+    """WCAG's ratio, which should be 4.5 or more for small print."""
+
+    def luminance(color):
+        linear = [c / 255 / 12.92 if c <= 10 else ((c / 255 + 0.055) / 1.055) ** 2.4 for c in color[:3]]
+        return 0.2126 * linear[0] + 0.7152 * linear[1] + 0.0722 * linear[2]
+
+    darker, lighter = sorted(map(luminance, colors))
+    return (lighter + 0.05) / (darker + 0.05)
+
+
 def check_colors(page, setting):
     page.open_after("wwd")
     plain, _ = page.run(READ_COLORS, ".slip", "background-color")
@@ -61,6 +72,17 @@ def check_colors(page, setting):
         expect(".slip .name", "color", DARERS[day] + WAITERS[day])
         page.click("#choose-wait", until="#outcome")
         expect(".slip", "background-color", WAITERS[day])
+
+    # In "Words you took", only the name has a color, and only where there is one.
+    page.open_after("dwww")
+    page.click(".toolbar > button", until="dialog[open]")
+    names = "".join(name[0] for name in page.texts(".origin b"))
+    assert sorted(names) == list("BBBBBBRRR") and count(".origin") > len(names), names
+    expect(".origin b", "color", names)
+    assert page.run(READ_COLORS, ".origin", "color") == page.run(READ_COLORS, "q + small", "color")
+    [paper] = page.run(READ_COLORS, "dialog", "background-color")
+    for ink in page.run(READ_COLORS, ".origin, .origin b", "color"):
+        assert contrast(ink, paper) >= 4.5, f"In {setting}, small print in {ink} is too faint on {paper}."
 
     # Each voice is caught once and wronged once. The other suggestion is left as it was.
     for letters, place, author, is_caught in DOUBTS:
