@@ -233,10 +233,41 @@ pub data Origin { day: Int, voice: Voice? }
 
 // Naming the author of an unsigned suggestion would give it away, so that waits for the ending.
 pub fn origin_of(phrase: Phrase, life: Life, is_ending: Bool) -> Origin? {
+  claim never panics
+  claim (result is none) == not was_accepted(phrase, life.turns)
+  claim if result is some(origin) {
+    0 <= origin.day < life.turns.size
+      and life.turns[origin.day].accepted().says(phrase)
+      and not was_accepted(phrase, life.turns[..origin.day])
+  }
+
+  // A name is always true, and is never that of a voice which had only borrowed the phrase.
+  claim if result is some(origin) and origin.voice is some(voice) {
+    voice == life.turns[origin.day].accepted().author and voice == phrase.owner
+  }
+
+  // This doesn't go by is_signed, so it would catch a slip there.
+  claim if result is some(origin) {
+    taken = life.turns[origin.day]
+    (origin.voice is not none) == (is_ending or origin.day < 3 or taken.doubt == taken.pick)
+  }
+
   day = try life.turns.find_where(turn => turn.accepted().says(phrase))
   turn = life.turns[day]
   is_named = is_ending or life.is_signed(day, turn.pick)
   Origin { day, voice: if is_named { turn.accepted().author } else { none } }
+}
+
+// Nothing that the reader goes on to do changes a phrase's line, be it taking the phrase again,
+// striking it off or restoring it. So before the ending, no later doubt makes it give an author
+// away.
+pub proof fn an_origin_stays_put(earlier: Life, later: Life, phrase: Phrase) {
+  require earlier.turns.size <= later.turns.size
+    and later.turns[..earlier.turns.size] == earlier.turns
+  claim if origin_of(phrase, earlier, false) is some(origin) {
+    origin_of(phrase, later, false) == origin
+      and origin_of(phrase, later, true) == Origin { day: origin.day, voice: phrase.owner }
+  }
 }
 
 // The day of the catch for which "Words you took" marks a phrase as struck off. Today's counts at
