@@ -156,6 +156,9 @@ These hold for every life, whatever you choose. The first three are the brief's.
   depends on no author. A phrase on offer that it doesn't list is its speaker's own.
 - A phrase is marked there just while it's struck off, with the day of its latest catch. A marked
   phrase on offer is its speaker's own, except in the suggestion that has just been caught with it.
+- Every listed phrase has a day, which is the first on which you accepted it, and no later choice or
+  doubt changes it. A name beside it is that suggestion's true author, who is also the phrase's owner.
+- That name is given just when the suggestion was signed, or the page says that the ending has come.
 
 **What's saved** (saving.stet)
 
@@ -174,7 +177,8 @@ These hold for every life, whatever you choose. The first three are the brief's.
 They end at the values that the rules hand to the page. They don't cover what a view draws, which
 step a button or a key asks for, or what a dialog asks. Nor do they cover that a request names the
 bookmark that you were looking at, or that `save` stores what the rule decided. They take the story's
-text and the table of phrases as given.
+text and the table of phrases as given. That "Words you took" is told of the ending only after your
+guess, and that it prints the story's own number for a day, are only tested.
 
 ### Only tested
 
@@ -183,13 +187,15 @@ text and the table of phrases as given.
 - That nothing but the phrases gives an author away from the fourth choice until the ending.
   test/hidden_authors.py makes the same picks in lives whose sides differ, 24 in all. With the
   phrases blanked, every screen's whole markup has to be the same, picture included. That leaves out
-  the length, counts and order of "Words you took", which are proved above.
+  the length, counts and order of "Words you took", which are proved above. Each of its rows is
+  compared with all others whose phrase was first followed on the same day.
 - That a doubt gives no other suggestion's author away. test/hidden_after_doubts.py compares 24 more
   lives in the same way, on the day of a doubt, in its outcome and on the next day. It leaves out the
   doubted suggestion, its answer and "Words you took".
 - That Blood is painted red and Reed blue-green, on the cover, the signed days, a doubted suggestion,
-  the ending, the chart and the reprint. test/colors.py reads the colors that Chromium computes, in light
-  mode, dark mode and print. It doesn't look at pixels.
+  "Words you took", the ending, the chart and the reprint, and that the line under a phrase has a
+  contrast of 4.5 or more. test/colors.py reads the colors that Chromium computes, in light mode, dark
+  mode and print. It doesn't look at pixels.
 - That saved lives keep their suggestions. site/src/saved_lives.tests has one life word for word, and a
   fingerprint of 8,192 more: one for each way to pick, each with its own seed. Another covers 4,096
   lives with doubts. If any of these fails, the edit is at fault, so don't update its answers.
@@ -201,6 +207,8 @@ text and the table of phrases as given.
 - That a sentence which recalls an earlier day opens with "he" or "she" only if the day has such a bird.
 - That "Words you took" neither covers nor dims a suggestion in four windows from 1280 by 800 up, and
   that dialogs have the page's colors in light and dark mode (test/dialogs.py).
+- That in lists of 15 and 24 phrases you can scroll to the last, with "Close" still in sight, by keys or
+  a mouse, in a laptop's window and two phones' (test/dialogs.py).
 - That sides differ between lives, and that every reader meets a disguise by the sixth choice.
 - Reloading, two tabs, a tab that has fallen behind, a damaged or full storage, double clicks, the
   keys and a small phone.
