@@ -109,76 +109,86 @@ doubts, whether rolled back to or still open in a tab, drops a life's doubts whe
 
 ### Proved
 
-These hold for every life, whatever you choose. The first three are the brief's.
+These hold for every life, whatever you choose. They're about what the rules work out. That the page
+then shows it and saves it is only tested, as "Where the proofs stop" explains.
 
-**What the voices say** (site/src/rules/life.stet and disguise.stet)
+**What the voices say** (site/src/rules/life.stet and disguise.stet). The first three are the brief's.
 
 - A voice says only its own phrases, or ones from a suggestion that you accepted on an earlier day.
-- A struck phrase is never borrowed until it's restored.
 - Disguise never changes the deed, and a reason for waiting is never given for daring, or the other
   way round.
 - Each suggestion has one author, the day's two have different ones, and no choice of yours affects
   who they are.
-- A suggestion's motive is the one that the story gives its true author for that deed. Its pet name
-  is a pet name, and its refrain is a refrain.
+- A suggestion's motive is the one that the story gives its true author for that deed.
+- A pet name is only ever swapped for a pet name, and a refrain for a refrain.
 - No voice is disguised in the first three choices, or while it's ahead.
-- The loser, in a tie too, is the voice described above. It borrows each of the three phrases just
-  when that says it does.
+- Which voice is the loser, and when it borrows each kind of phrase, are just as "How the voices work"
+  says, in a tie too.
 
 **Doubts** (life.stet, doubt.stet, bookmark.stet and reckoning.stet)
 
-- No life has more than three doubts, two in a day or one before the fourth choice, and none follows a
-  withdrawn suggestion. Within those limits, any suggestion can be doubted before you choose.
-- An answer names the true author, and says "caught" just when a phrase was borrowed. A suggestion is
-  withdrawn just when it was wronged. No line is given twice in a life.
-- A doubt is spent on the suggestion that you asked about, and changes neither that day's offer nor an
-  earlier one. No doubt affects any day's authors or deeds.
-- Phrases are struck off and restored just as described above.
+- No life has more than three doubts, two in a day or one before the fourth choice. Within those
+  limits, any suggestion can be doubted before you choose.
+- A doubt is spent on the suggestion that you asked about. It rewords neither that day's suggestions
+  nor earlier ones, and affects no day's authors or deeds.
+- A doubt finds the true author, and finds it "caught" just when a phrase was borrowed. No answer is
+  given twice in a life.
+- A suggestion is withdrawn just when it was wronged, and then it can't be followed.
+- Phrases are struck off and restored just as "Doubting a voice" says, and a struck phrase is never
+  borrowed again until it's restored.
 
 **Your way through the story** (bookmark.stet)
 
-- The offer that the page is given is the life's own. Choosing records that very offer and your pick,
-  and rewords no earlier day.
-- Each step is taken when it's due and allowed, and does nothing at any other time.
+- Choosing records the very suggestion that was on offer, and rewords no earlier day.
+- Doubting, choosing, going on and guessing each work when they're due and allowed, and do nothing at
+  any other time.
 - The ending comes only after the last choice. Whatever you guess, your family is that of the voice
-  that you followed strictly more often.
-- Any bookmark that can be read has a place in the story, and finding it never panics.
+  that you followed more often. There's never a tie.
+- Any bookmark that can be read leads to a place in the story, even if it has been edited.
 
-**What's counted and traced** (reckoning.stet)
+**The ending's figures, and loans** (reckoning.stet)
 
-- The ending's figures count the days on which you followed Blood, followed Reed, were offered a
-  disguise, followed one that you hadn't caught, doubted, and doubted rightly.
+- The figures count the days on which you followed Blood, followed Reed, were offered a disguise,
+  followed one that you hadn't caught, doubted, and doubted rightly.
 - Every borrowed phrase, and no other, is traced to its latest restoring before the loan, or else to
-  the first day that you accepted it, and tracing it never panics. On that day you really did follow
-  the voice that it was borrowed from.
-- "Words you took" has just the phrases that you accepted, in disguise or not, each once with its
-  count. The commonest come first, and ties are in the order that you accepted them, so the list
-  depends on no author. A phrase on offer that it doesn't list is its speaker's own.
-- A phrase is marked there just while it's struck off, with the day of its latest catch. A marked
-  phrase on offer is its speaker's own, except in the suggestion that has just been caught with it.
-- Every listed phrase has a day, which is the first on which you accepted it, and no later choice or
-  doubt changes it. A name beside it is that suggestion's true author, who is also the phrase's owner.
-- That name is given just when the suggestion was signed, or the page says that the ending has come.
+  the first day that you accepted it. On that day you really did follow the voice that it was borrowed
+  from.
 
-**What's saved** (saving.stet)
+**"Words you took"** (reckoning.stet)
 
-- No request loses a life, a choice, a doubt or a guess, except one to forget the very bookmark
-  that's saved.
-- A request is granted just when the bookmark that it names is the saved one, and otherwise changes
-  nothing.
+- It has just the phrases that you accepted, in disguise or not, each once with its count. A phrase on
+  offer that isn't listed is its speaker's own.
+- The commonest come first, and ties are in the order that you accepted them, so the order gives no
+  author away.
+- A phrase is marked just while it's struck off, with the day of its latest catch. A marked phrase on
+  offer is its speaker's own, except in the suggestion that has just been caught with it.
+- Each phrase has the first day on which you accepted it, and no later choice or doubt changes that.
+- A name under a phrase is that of the voice that you really followed on that day, which is also the
+  phrase's owner. Before the ending, it's given just when that suggestion was signed. At the ending,
+  it always is.
 
-**What a handler may do** (site/src/app.stet, which relies on Stet's experimental model of a page)
+**Changing the saved life** (saving.stet)
 
-- A request to forget is made only after a yes in a dialog. The compiler checks that nothing writes
-  to storage but `save`, in reading.stet.
+- No change drops a life, a choice, a doubt or a guess, except forgetting the life.
+- A tab may change or forget the life just when it's up to date with what's saved.
+
+**Forgetting a life** (site/src/app.stet, which relies on Stet's experimental model of a page)
+
+- A life is forgotten only after a yes in a dialog, and nothing writes to storage except `save`, in
+  reading.stet.
 
 ### Where the proofs stop
 
-They end at the values that the rules hand to the page. They don't cover what a view draws, which
-step a button or a key asks for, or what a dialog asks. Nor do they cover that a request names the
-bookmark that you were looking at, or that `save` stores what the rule decided. They take the story's
-text and the table of phrases as given. That "Words you took" is told of the ending only after your
-guess, and that it prints the story's own number for a day, are only tested.
+The proofs take the story's text and the table of phrases as given. They don't cover:
+
+- **What's drawn.** That includes keeping authors hidden, holding back the names in "Words you took"
+  until you've guessed, and printing the story's own number for a day.
+- **What a press does.** That a button takes the deed written on it, that a tab acts on the life that
+  you were looking at, and that the dialog asks about forgetting are only tested.
+- **The browser's storage,** and so reloads and crashes. If storage is full or blocked, the page says
+  that it couldn't save, and a reload loses what you've done since.
+- **The wording.** Nothing proves that a new release keeps a saved life's suggestions, that the story
+  agrees with itself, or that an answer's words suit its voice and what the doubt found.
 
 ### Only tested
 
