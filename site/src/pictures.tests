@@ -1,5 +1,5 @@
 // That the pictures agree with the text. test/pictures.py measures the shapes in all of them.
-import test_tabs { BoundingBox, BrowserTab, css }
+import test_tabs { BoundingBox, BrowserTab, css, open_tab }
 import ./helpers { open_after }
 
 with test_tabs
@@ -55,6 +55,44 @@ test "Pip is in the willow on day 22, near me on day 44 and asleep on day 63" {
       expect pip.overlaps(BoundingBox { ..me, width: me.width + pip.width })
     }
   }
+}
+
+// In each window, the picture has this many of these parts, and its edge cuts none of them.
+fn expect_whole(tab: BrowserTab, parts: Str, count: Int, windows: [(Int, Int)]) {
+  for (width, height) in windows {
+    tab.resize(width, height)
+    boxes = tab.bounding_boxes(css(".stage :is({parts})"))
+    expect boxes.size == count
+    for frame in tab.bounding_boxes(css(".plate, .stage")) {
+      expect boxes.all(box => is_inside(box, frame))
+    }
+  }
+}
+
+test "Pip is whole in the willow on large upright screens, as she is on the others" {
+  set_time_limit(120s)
+  tab = if each(false, true) { open_outcome(each("wwwwwd", "wwwwww")) } else { open_after("wwwww") }
+  expect_whole(tab, ".pip", 1, [(912, 1368), (1024, 1366), (1080, 1800), (1280, 1600)])
+  expect_whole(tab, ".pip", 1, [(1280, 800), (375, 667), (844, 390)])
+}
+
+test "my mother, the crow and the snail are in the picture on a tablet and on half a monitor" {
+  set_time_limit(120s)
+  windows = [(768, 1024), (960, 1000)]
+  tab = open_outcome("www")
+  expect_whole(tab, ".mother, .crow .iris", 2, windows)
+  tab.click("Go on")
+  expect_whole(tab, ".snail", 1, windows)
+}
+
+test "the cover's words are whole on a large upright screen" {
+  expect_whole(open_tab("/"), ".murmur text", 2, [(912, 1368)])
+}
+
+test "so is my head, as I fly off on days 52 and 88" {
+  set_time_limit(120s)
+  tab = open_outcome(each("wwwwwwwwwd", "wwwwwwwwwwwwd", "wwwwwwwwwwwww"))
+  expect_whole(tab, ".cuckoo:not(.far-off *) :is(circle.back, .beak)", 2, [(912, 1368)])
 }
 
 // How long the one parent in an outcome's picture is, from head to tail.
