@@ -1,11 +1,9 @@
 #!/usr/bin/env python3
 """Measures the birds in every day's pictures, as Chromium draws them, against what the story says."""
-import itertools
-
 from support.page import open_page
+from support.story import DAYS, every_picture
 
 LAPTOP, PHONE = (1280, 800), (390, 800)
-DAYS = [1, 4, 8, 12, 17, 22, 29, 37, 44, 52, 63, 76, 88]
 
 # The deeds that end in the air. On day 88, waiting is only until first light.
 FLIGHTS = [(22, "d"), (37, "d"), (52, "d"), (63, "d"), (76, "d"), (88, "d"), (88, "w")]
@@ -110,15 +108,6 @@ def check_tails(page, day, lay_flat):
             assert reach < 42, "The mother's tail should be short."
         else:
             assert reach > 60, f"The {who}'s tail should be whole."
-
-
-def every_picture():
-    """The picks so far, and whether it's their outcome, with each choice over the egg and the crow."""
-    pictures = set()
-    for egg, crow, day in itertools.product("dw", "dw", range(len(DAYS))):
-        past = (egg + "w" + crow).ljust(len(DAYS), "w")[:day]
-        pictures |= {(past, False), (past + "d", True), (past + "w", True)}
-    return sorted(pictures)
 
 
 with open_page() as page:

@@ -76,6 +76,12 @@ class Page:
     def resize(self, width, height):
         self.call("Emulation.setDeviceMetricsOverride", width=width, height=height, deviceScaleFactor=1, mobile=False)
 
+    def set_text_size(self, percent):
+        """This is the browser's own setting, so a media query in rems follows it too."""
+        size = 16 * percent // 100
+        self.call("Page.setFontSizes", fontSizes={"standard": size})
+        assert self.run("() => getComputedStyle(document.documentElement).fontSize") == f"{size}px"
+
     def open_after(self, letters, seed=1, is_lingering=False):
         """Each letter is a day on which the reader dared or waited, but a capital is a doubt."""
         picks, doubts = [], []
