@@ -107,6 +107,13 @@ doubts, whether rolled back to or still open in a tab, drops a life's doubts whe
 - No bird overlaps your head, unless it's feeding you. Wherever your mother feeds you, your beak is
   turned to her.
 
+### It fits your screen
+
+- In a window of any shape, a picture's edge never cuts off a bird's head, even in a reflection, or Pip,
+  an egg, the snail, the caterpillar or the cover's words. Scenery may be cropped, and nothing is
+  stretched. Where the room for a picture is too tall or too wide for that, it has a margin of paper.
+- A laptop has the picture beside the text, and an upright phone has it on top.
+
 ### Proved
 
 These hold for every life, whatever you choose. They're about what the rules work out. That the page
@@ -214,6 +221,8 @@ The proofs take the story's text and the table of phrases as given. They don't c
 - That the pictures agree with the story. test/pictures.py measures every day's, before and after
   either choice: whether you're perched or flying, what touches your head, whether your beak is turned
   to your mother's food, how much of Pip shows on a laptop and a phone, and each warbler's tail.
+- That the picture's edge cuts nobody off. test/framing.py tries every picture against 225 windows, from
+  320 to 3840 each way, with text at 100% and 200%.
 - That a sentence which recalls an earlier day opens with "he" or "she" only if the day has such a bird.
 - That "Words you took" neither covers nor dims a suggestion in four windows from 1280 by 800 up, and
   that dialogs have the page's colors in light and dark mode (test/dialogs.py).

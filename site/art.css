@@ -1,5 +1,9 @@
+/* A picture fills its plate, unless that would crop it to less than its middle 68%, which has all
+   that matters. Then it has a margin of paper instead. */
+.stage { width: min(100cqw, 100cqh / 0.68); height: min(100cqh, 100cqw / 0.68) }
+
 /* The pictures keep their own colors in dark mode, as the plates in a book would. */
-.stage { display: block; width: 100%; height: 100%; --blood: #9c2a18; --reed: #0c585c }
+.stage { --blood: #9c2a18; --reed: #0c585c }
 .stage :is(stop, .hills, .woods, .reeds, .sun) { transition: stop-color 1.2s, fill 1.2s, color 1.2s }
 
 .light-dawn { --high: #a9c6cf; --low: #fbe0b6; --water: #7fa6a4; --land: #5f8466; --shade: #24402f; --sun: #fff6da }

@@ -58,9 +58,12 @@ body, dialog { background: var(--paper); color: var(--ink) }
 }
 
 /* The page is an open book, with a picture on the left. On a phone the picture goes on top. */
-.spread { --plate-height: min(68vw, 38dvh); display: grid; min-height: 100dvh; grid-template: auto 1fr / minmax(0, 1fr) }
-.plate { height: var(--plate-height); overflow: hidden }
+.spread { display: grid; min-height: 100dvh; grid-template: auto 1fr / minmax(0, 1fr) }
+.plate { container-type: size; display: grid; place-content: center; height: var(--plate-height); background: var(--paper) }
 .leaf { display: flex; flex-direction: column; gap: 0.6rem; padding: 0.9rem clamp(1.1rem, 4vw, 4rem) 2rem }
+
+/* The 300px lets a short phone's picture fill its width, so long as that leaves room for the text. */
+.spread { --plate-height: min(68vw, clamp(38dvh, 300px, 55dvh)) }
 
 /* If there's room, the picture stays in sight, since it changes with each choice. */
 @media (min-height: 40rem) {

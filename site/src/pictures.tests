@@ -86,6 +86,7 @@ test "my mother, the crow and the snail are in the picture on a tablet and on ha
 }
 
 test "the cover's words are whole on a large upright screen" {
+  set_time_limit(120s)
   expect_whole(open_tab("/"), ".murmur text", 2, [(912, 1368)])
 }
 

@@ -5,11 +5,11 @@ import ./stage { At }
 
 // Each place is an x, a y and a size.
 const warbler_places = [
-  (600, 230, 0.8), (640, 420, 0.9), (500, 150, 0.55), (190, 230, 0.7), (250, 480, 0.85),
-  (470, 490, 0.7), (140, 410, 0.5), (330, 130, 0.45),
+  (600, 230, 0.8), (615, 430, 0.9), (500, 160, 0.55), (190, 230, 0.7), (250, 480, 0.85),
+  (470, 490, 0.7), (140, 410, 0.5), (330, 150, 0.45),
 ]
 
-const cuckoo_places = [(620, 200, 0.5), (210, 190, 0.36), (230, 500, 0.42), (650, 490, 0.22)]
+const cuckoo_places = [(610, 200, 0.5), (210, 190, 0.36), (230, 500, 0.42), (640, 490, 0.22)]
 
 pub view Crossing(family: Voice?, has_pip: Bool) {
   <g class="figures" key={family}>

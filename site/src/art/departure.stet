@@ -79,7 +79,7 @@ pub view LandsEnd(pick: Stance?) {
     <g class="far-off">
       <At x={640} y={200} size={0.3}><FlyingWarbler who={:stranger}/></At>
       <At x={600} y={420} size={0.25}><FlyingCuckoo/></At>
-      <At x={660} y={370} size={0.25}><FlyingWarbler who={:stranger}/></At>
+      <At x={650} y={370} size={0.25}><FlyingWarbler who={:stranger}/></At>
     </g>
   }
 }

@@ -94,7 +94,7 @@ pub view Mob(pick: Stance?, mothers_tail: Tail) {
   if pick == :dare {
     <At x={480} y={290} size={1.15} tilt={-14}><FlyingCuckoo/></At>
   } else {
-    <g class="reflection" transform="translate(390 570) scale(1.1 -0.9)">
+    <g class="reflection" transform="translate(390 544) scale(1.05 -0.82)">
       <Cuckoo face={face} looks_back={is_fed}/>
     </g>
     <At x={390} y={470} size={1.1} tilt={if pick is none { 12 } else { 0 }}>

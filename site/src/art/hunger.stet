@@ -58,9 +58,9 @@ pub view CrowRaid(pick: Stance?, has_pip: Bool, mothers_tail: Tail) {
     <At x={590} y={250} size={1.1} tilt={22} faces_left={true}><Crow/></At>
     <At x={330} y={230} size={1.15} tilt={20}><FlyingWarbler who={:mother(mothers_tail)}/></At>
   } else {
-    <At x={560} y={220} size={0.4} tilt={-14}><Crow/></At>
+    <At x={540} y={220} size={0.4} tilt={-14}><Crow/></At>
     if pick == :wait {
-      <At x={660} y={180} size={0.4}><FlyingWarbler who={:mother(mothers_tail)}/></At>
+      <At x={640} y={180} size={0.4}><FlyingWarbler who={:mother(mothers_tail)}/></At>
     } else {
       <At x={256} y={400} size={1.3} tilt={-12}><Warbler who={:mother(mothers_tail)}/></At>
     }

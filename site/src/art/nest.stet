@@ -46,7 +46,7 @@ pub view Unhatched() {
   <g class="murmur voice-blood">
     <path id="blood-murmur" d="M146 212C196 156 290 146 340 204S340 330 366 384"/>
     <text dy="-9">
-      <textPath href="#blood-murmur" startOffset="6">"You knew this in the egg…"</textPath>
+      <textPath href="#blood-murmur" startOffset="20">"You knew this in the egg…"</textPath>
     </text>
   </g>
   <g class="murmur voice-reed">
