@@ -1,8 +1,60 @@
 #!/usr/bin/env python3
-"""With the browser's text at up to 200%, everything fits a window that's 375 or more wide."""
-from support.page import open_page
+"""With the browser's text at up to 200%, everything fits a window that's 375 or more wide.
 
-WORDS_TAKEN, CLOSE = ".toolbar > button", "[aria-label=Close]"
+On every screen and in every dialog, nothing scrolls sideways, and no words, buttons or marks are cut
+off, leave their box or overlap.
+"""
+from support.page import open_page
+from support.story import ENDINGS
+
+WORDS_TAKEN, CLOSE, START_OVER = ".toolbar > button", "[aria-label=Close]", "[aria-label='Start over']"
+
+# Each is a text size, a width and a height. The last three are the narrowest that have two columns.
+SETTINGS = [(percent, 375, 667) for percent in [100, 125, 150, 175, 200]]
+SETTINGS += [(200, 480, 800), (200, 667, 375), (200, 768, 1024), (200, 1920, 1080)]
+SETTINGS += [(100, 576, 400), (150, 864, 500), (200, 1152, 700)]
+
+# This looks at the open dialog or notice if there is one, and otherwise at the whole page.
+FIND_FAULTS = """() => {
+  const root = document.querySelector("dialog, :popover-open:has(*)") ?? document.body, faults = [], slack = 1
+  const name = node => `"${node.textContent.trim().slice(0, 30) || node.ariaLabel || node.getAttribute("class") || node.tagName}"`
+  for (const element of [document.documentElement, root, ...root.querySelectorAll(":not(svg, svg *)")]) {
+    const clips = element == document.documentElement || getComputedStyle(element).overflowX != "visible"
+    if (clips && element.scrollWidth > element.clientWidth) faults.push(`${element.tagName} is too wide`)
+  }
+
+  // A piece is a control, a drawing or one line of a text. A line's box is taller than its letters.
+  const pieces = [...root.querySelectorAll("button, .button, .glyph, .progress span, .suggestion .outline, .doubt-mark")]
+    .map(node => ({ node, box: node.getBoundingClientRect() }))
+  for (const texts = document.createTreeWalker(root, NodeFilter.SHOW_TEXT); texts.nextNode(); ) {
+    const node = texts.currentNode, range = new Range()
+    if (!node.data.trim() || node.parentElement.closest(".stage")) continue
+    range.selectNodeContents(node)
+    for (const { x, y, width, height } of range.getClientRects())
+      pieces.push({ node, box: new DOMRect(x, y + height * 0.15, width, height * 0.7) })
+  }
+
+  const shown = pieces.filter(({ box }) => box.width > 0)
+  for (const [index, { node, box }] of shown.entries()) {
+    if (box.left < 0 || box.right > document.documentElement.clientWidth) faults.push(`${name(node)} is off the screen`)
+    for (let holder = node.parentElement; root.contains(holder); holder = holder.parentElement) {
+      if (!holder.matches("button, .button, .slip, .tinted, .answer, .seal, li, .tally div, .passage, dialog")) continue
+      const edge = holder.getBoundingClientRect(), scrolls = holder.tagName == "DIALOG"
+      const excess = Math.max(edge.left - box.left, box.right - edge.right, scrolls ? 0 : edge.top - box.top, scrolls ? 0 : box.bottom - edge.bottom)
+      if (excess > slack) faults.push(`${name(node)} leaves its box`)
+    }
+    for (const { node: other, box: its } of shown.slice(index + 1)) {
+      const across = Math.min(box.right, its.right) - Math.max(box.left, its.left)
+      const down = Math.min(box.bottom, its.bottom) - Math.max(box.top, its.top)
+
+      // In the chart, a doubt's mark is pinned to its egg.
+      const isPinned = node.closest?.(".clutch a")?.contains(other) && other.closest?.(".doubt-mark")
+      if (across > slack && down > slack && !node.contains(other) && !other.contains(node) && !isPinned)
+        faults.push(`${name(node)} overlaps ${name(other)}`)
+    }
+  }
+  return faults
+}"""
 
 SCROLLS_SIDEWAYS = "it => { const e = document.querySelector(it); return e.scrollWidth > e.clientWidth }"
 
@@ -38,7 +90,57 @@ def check_day_29(page, percent):
     assert page.run(IS_IN_SIGHT, CLOSE) == [True], f"At {percent}%, Close is cut off at the list's end."
 
 
-with open_page() as page:
+def every_screen(page):
+    """Opens each in turn, and yields its name."""
+    page.open_at(None)
+    yield "the cover"
+    for day in range(13):
+        past = "wwd".ljust(day, "w")[:day]
+        for letters in [past] + [past + doubt for doubt in "DW" if day >= 3]:
+            page.open_after(letters)
+            yield f"the day after {letters!r}"
+        for letters in [past + "d", past + "w"]:
+            page.open_after(letters, is_lingering=True)
+            yield f"the outcome of {letters!r}"
+
+    # The last has doubts of both kinds, which its chart marks next to both voices' names.
+    for letters in ENDINGS + ["wwdDwWdwwdwwddDd"]:
+        page.open_after(letters)
+        yield f"the guess after {letters!r}"
+        page.click(".guess", until="#reprint")
+        yield f"the ending of {letters!r}"
+
+    # Between them, these lists have no phrase, struck phrases and the most phrases.
+    for letters in ["", "wwdwDww", "dddwwdwdwwdwd"]:
+        page.open_after(letters)
+        page.click(WORDS_TAKEN, until="dialog[open]")
+        yield f"the words taken after {letters!r}"
+
+    page.open_after("w")
+    page.click(START_OVER, until="dialog[open]")
+    yield "the question about starting over"
+    page.open_after("w")
+    page.run("() => { Storage.prototype.setItem = () => { throw Error('It is full.') } }")
+    page.click("#choose-wait", until="[role=alert]")
+    yield "the notice that it couldn't save"
+
+
+def check_every_screen(page):
+    faults = {}
+    for screen in every_screen(page):
+        for percent, width, height in SETTINGS:
+            page.set_text_size(percent)
+            page.resize(width, height)
+            page.run("() => { scrollTo(0, 0); document.querySelector('dialog')?.scrollTo(0, 0) }")
+            for fault in page.run(FIND_FAULTS):
+                faults.setdefault(fault, f"At {percent}% in {width} by {height}, in {screen}, {fault}.")
+    assert not faults, f"There are {len(faults)} faults:\n" + "\n".join(list(faults.values())[:40])
+
+
+# With a mouse, each suggestion also shows its key, and so has less room for its words.
+with open_page(has_mouse=True) as page:
     page.call("Emulation.setEmulatedMedia", features=[{"name": "prefers-reduced-motion", "value": "reduce"}])
     for percent in [100, 150, 200]:
         check_day_29(page, percent)
+    assert page.run("() => document.querySelector('.key').checkVisibility()")
+    check_every_screen(page)

@@ -114,7 +114,7 @@ def find_chromium():
 
 
 @contextlib.contextmanager
-def open_device():
+def open_device(has_mouse=False):
     """Serves the site, and gives a function that starts Chromium on it, always with one profile."""
     signal.signal(signal.SIGALRM, lambda *_: sys.exit("The script ran out of time."))
     signal.alarm(TIME_LIMIT_SECONDS)
@@ -123,16 +123,18 @@ def open_device():
     threading.Thread(target=server.serve_forever, daemon=True).start()
 
     with tempfile.TemporaryDirectory(ignore_cleanup_errors=True) as profile:
-        yield lambda: run_chromium(profile, f"http://127.0.0.1:{server.server_port}/")
+        yield lambda: run_chromium(profile, f"http://127.0.0.1:{server.server_port}/", has_mouse)
 
 
 @contextlib.contextmanager
-def run_chromium(profile, address):
+def run_chromium(profile, address, has_mouse):
     """It ends by being killed, along with its helpers, so it has no chance to save anything."""
     # Chromium wants its pipes as files 3 and 4. It opens no page but this project's own.
     command = ["sh", "-c", 'exec "$@" 3<&0 4>&1 >/dev/null 2>&1', "sh", find_chromium()]
     flags = ["--headless", "--no-sandbox", "--disable-background-networking"]
     flags += ["--remote-debugging-pipe", f"--user-data-dir={profile}"]
+    if has_mouse:
+        flags += ["--blink-settings=primaryHoverType=2,primaryPointerType=4"]
     pipes = {"stdin": subprocess.PIPE, "stdout": subprocess.PIPE}
     browser = subprocess.Popen(command + flags, start_new_session=True, **pipes)
     try:
@@ -143,6 +145,6 @@ def run_chromium(profile, address):
 
 
 @contextlib.contextmanager
-def open_page():
-    with open_device() as start_browser, start_browser() as page:
+def open_page(has_mouse=False):
+    with open_device(has_mouse) as start_browser, start_browser() as page:
         yield page
