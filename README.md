@@ -113,6 +113,8 @@ doubts, whether rolled back to or still open in a tab, drops a life's doubts whe
   an egg, the snail, the caterpillar or the cover's words. Scenery may be cropped, and nothing is
   stretched. Where the room for a picture is too tall or too wide for that, it has a margin of paper.
 - A laptop has the picture beside the text, and an upright phone has it on top.
+- With the browser's text at up to 200%, in a window that's 375 or more wide, no screen or dialog scrolls
+  sideways, and no words or buttons are cut off or overlap. A notice floats over the page until it goes.
 
 ### Proved
 
@@ -223,6 +225,8 @@ The proofs take the story's text and the table of phrases as given. They don't c
   to your mother's food, how much of Pip shows on a laptop and a phone, and each warbler's tail.
 - That the picture's edge cuts nobody off. test/framing.py tries every picture against 225 windows, from
   320 to 3840 each way, with text at 100% and 200%.
+- That large text fits. test/large_text.py measures every day's screens, the endings, their reprints, the
+  dialogs and the notices, in a sample of windows and text sizes, with a mouse and with touch.
 - That a sentence which recalls an earlier day opens with "he" or "she" only if the day has such a bird.
 - That "Words you took" neither covers nor dims a suggestion in four windows from 1280 by 800 up, and
   that dialogs have the page's colors in light and dark mode (test/dialogs.py).

@@ -4,15 +4,17 @@
 On every screen and in every dialog, nothing scrolls sideways, and no words, buttons or marks are cut
 off, leave their box or overlap.
 """
-from support.page import open_page
+from support.page import BOOKMARK_KEY, open_page
 from support.story import ENDINGS
 
-WORDS_TAKEN, CLOSE, START_OVER = ".toolbar > button", "[aria-label=Close]", "[aria-label='Start over']"
+WORDS_TAKEN, CLOSE = ".toolbar > button", "[aria-label=Close]"
+START_OVER, GO_ON = "[aria-label='Start over']", "#outcome button"
 
 # Each is a text size, a width and a height. The last three are the narrowest that have two columns.
 SETTINGS = [(percent, 375, 667) for percent in [100, 125, 150, 175, 200]]
 SETTINGS += [(200, 480, 800), (200, 667, 375), (200, 768, 1024), (200, 1920, 1080)]
 SETTINGS += [(100, 576, 400), (150, 864, 500), (200, 1152, 700)]
+TOUCH_SETTINGS = [(150, 375, 667), (200, 375, 667), (200, 568, 320)]
 
 # This looks at the open dialog or notice if there is one, and otherwise at the whole page.
 FIND_FAULTS = """() => {
@@ -56,6 +58,7 @@ FIND_FAULTS = """() => {
   return faults
 }"""
 
+SCROLL_ALL = "y => document.querySelectorAll('html, dialog').forEach(it => it.scrollTo(0, y))"
 SCROLLS_SIDEWAYS = "it => { const e = document.querySelector(it); return e.scrollWidth > e.clientWidth }"
 
 # Whether each of these is what's seen at the middle of all four of its edges.
@@ -119,20 +122,37 @@ def every_screen(page):
     page.open_after("w")
     page.click(START_OVER, until="dialog[open]")
     yield "the question about starting over"
+    page.run("(key, text) => localStorage.setItem(key, text)", BOOKMARK_KEY, '{"seed": 2}')
+    page.click("dialog .danger", until=".toasts > *")
+    yield "the notice that another tab has moved on"
     page.open_after("w")
     page.run("() => { Storage.prototype.setItem = () => { throw Error('It is full.') } }")
     page.click("#choose-wait", until="[role=alert]")
     yield "the notice that it couldn't save"
 
 
-def check_every_screen(page):
+def find_faults(page, screen):
+    page.run(SCROLL_ALL, 0)
+    yield from page.run(FIND_FAULTS)
+    if screen.startswith("the words taken"):
+        page.run(SCROLL_ALL, 1e6)
+        if page.run(IS_IN_SIGHT, CLOSE) != [True]:
+            yield "Close is cut off at the list's end"
+    if screen == "the notice that it couldn't save":
+        page.run("it => document.querySelector(it).scrollIntoView()", GO_ON)
+        if page.run(IS_IN_SIGHT, GO_ON) != [True]:
+            yield "Go on can't be scrolled clear of it"
+
+
+def check_every_screen(page, settings):
     faults = {}
     for screen in every_screen(page):
-        for percent, width, height in SETTINGS:
+        # The picture takes no part in the layout, and drawing it at each size is slow.
+        page.run("() => document.querySelector('.stage').style.display = 'none'")
+        for percent, width, height in settings:
             page.set_text_size(percent)
             page.resize(width, height)
-            page.run("() => { scrollTo(0, 0); document.querySelector('dialog')?.scrollTo(0, 0) }")
-            for fault in page.run(FIND_FAULTS):
+            for fault in find_faults(page, screen):
                 faults.setdefault(fault, f"At {percent}% in {width} by {height}, in {screen}, {fault}.")
     assert not faults, f"There are {len(faults)} faults:\n" + "\n".join(list(faults.values())[:40])
 
@@ -143,4 +163,8 @@ with open_page(has_mouse=True) as page:
     for percent in [100, 150, 200]:
         check_day_29(page, percent)
     assert page.run("() => document.querySelector('.key').checkVisibility()")
-    check_every_screen(page)
+    check_every_screen(page, SETTINGS)
+
+    # For a finger, the buttons are larger.
+    page.call("Emulation.setTouchEmulationEnabled", enabled=True)
+    check_every_screen(page, TOUCH_SETTINGS)

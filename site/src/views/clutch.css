@@ -24,4 +24,7 @@ text { fill: var(--faint-ink); font: 12px var(--font-labels); text-anchor: middl
 @media (max-width: 40rem) {
   text { font-size: 23px }
   .doubt-mark { scale: 1.7 }
+
+  /* The marks stick out of the drawing, and this keeps them off the voices' names. */
+  .clutch > svg { margin-block: 2.5% }
 }

@@ -26,9 +26,9 @@
 .choice:disabled .slip { border-style: dashed; box-shadow: none }
 
 /* These hang from the bottom of the suggestion that they belong to. */
-.doubt, .answer { margin-inline: 0.7rem; border: 1px solid var(--rule); border-top: 0; border-radius: 0 0 var(--radius) var(--radius) }
+.doubt, .answer { margin-inline: calc(0.7 * var(--margin)); border: 1px solid var(--rule); border-top: 0; border-radius: 0 0 var(--radius) var(--radius) }
 .doubt { justify-self: end; width: auto; padding: 0.3rem 0.9rem; color: var(--faint-ink); font: 0.82rem/1.45 var(--font-labels) }
-.answer { display: grid; gap: 0.3rem; padding: 0.5rem 0.7rem; background: var(--slip); scroll-margin-bottom: 1.5rem; animation: arrive 0.6s both }
+.answer { display: grid; gap: 0.3rem; padding: 0.5rem calc(0.7 * var(--margin)); background: var(--slip); scroll-margin-bottom: 1.5rem; animation: arrive 0.6s both }
 
 /* A finger that misses would make a choice that can't be undone. */
 @media (pointer: coarse) {

@@ -1,7 +1,7 @@
 .reprint {
   max-width: 60rem;
   margin-inline: auto;
-  padding: 4rem 1.1rem 2rem;
+  padding: 4rem calc(1.1 * var(--margin)) 2rem;
   font-size: 1.1rem;
   line-height: 1.5;
 }
@@ -22,7 +22,7 @@ h4 small { margin-left: 0.4em; color: var(--faint-ink); font: 0.85rem var(--font
 .pair { display: grid; grid-template-columns: repeat(auto-fit, minmax(min(19rem, 100%), 1fr)); gap: 0.9rem }
 .slip { display: flex; flex-direction: column; gap: 0.45rem; print-color-adjust: exact }
 .followed { border-color: var(--voice); box-shadow: 0 0 0 1.5px var(--voice) }
-.byline { display: flex; align-items: center; justify-content: space-between; min-height: 1.4rem }
+.byline { display: flex; flex-wrap: wrap; gap: 0.2rem; align-items: center; justify-content: space-between; min-height: 1.4rem }
 .words { flex: 1 }
 
 .seal {
@@ -37,7 +37,7 @@ h4 small { margin-left: 0.4em; color: var(--faint-ink); font: 0.85rem var(--font
 }
 
 footer { display: flex; flex-wrap: wrap; justify-content: center; gap: 0.75rem; margin-top: 3.5rem; padding-block: 2.5rem; border-top: 1px solid var(--rule) }
-footer button { padding: 0.65rem 1.5rem; border-radius: 2rem; font-size: 1.1rem }
+footer button { padding: 0.65rem calc(1.5 * var(--margin)); border-radius: 2rem; font-size: 1.1rem }
 
 @media print {
   footer { display: none }
