@@ -1,6 +1,6 @@
 // That the pictures agree with the text. test/pictures.py measures the shapes in all of them.
 import test_tabs { BoundingBox, BrowserTab, css, open_tab }
-import ./helpers { open_after }
+import ./helpers { open_after, play }
 
 with test_tabs
 
@@ -111,4 +111,27 @@ test "my father keeps his on days 17, 22 and 44" {
   set_time_limit(120s)
   since = each("ww", "www", "wwwwww")
   expect parents_length("www{since}") == parents_length("wwd{since}")
+}
+
+test "told to spread my wings on day 12, I sleep with them over the nest, and over Pip if I kept her" {
+  set_time_limit(120s)
+  (letters, pips) = each(("wwww", 1), ("dwww", 0))
+  tab = open_outcome(letters)
+  expect tab.texts(css(".slip strong")) == ["spread your wings over the nest and sleep"]
+  expect tab.count(css(".cuckoo .eyelid")) == 1 and tab.count(css(".pip")) == pips
+  nest = tab.bounding_box(css(".nest-wall"))
+  wings = tab.bounding_boxes(css(".cuckoo :is(.wing, .far-wing)"))
+  expect wings.any(wing => wing.x < nest.x)
+  expect wings.any(wing => wing.x + wing.width > nest.x + nest.width)
+  expect wings.all(wing => wing.y < nest.y and wing.overlaps(nest))
+}
+
+test "my mother brings a moth on day 37, and still a grub on day 52" {
+  tab = open_outcome("wwwwwwww")
+  expect tab.has_text(css("#outcome"), "puts a moth in your mouth")
+  expect tab.count(css(".mother .moth .wings")) == 1 and tab.count(css(".grub")) == 0
+  tab.click("Go on")
+  play(tab, "w")
+  expect tab.has_text(css(".telling"), "one green grub")
+  expect tab.count(css(".mother .grub")) == 1 and tab.count(css(".moth")) == 0
 }
