@@ -1,5 +1,7 @@
 #!/usr/bin/env python3
 """Measures the birds in every day's pictures, as Chromium draws them, against what the story says."""
+import re
+
 from support.page import open_page
 from support.story import DAYS, every_picture
 
@@ -7,6 +9,10 @@ LAPTOP, PHONE = (1280, 800), (390, 800)
 
 # The deeds that end in the air. On day 88, waiting is only until first light.
 FLIGHTS = [(22, "d"), (37, "d"), (52, "d"), (63, "d"), (76, "d"), (88, "d"), (88, "w")]
+
+# Any food that's drawn has its name for a class. The berries of day 76 are scenery.
+FOODS = ["grub", "gnat", "spider", "mayfly", "midge", "snail", "caterpillar", "greenfly", "moth"]
+ANY_FOOD = f":is(.{', .'.join(FOODS)})"
 
 # The days whose text has each grown warbler.
 WARBLERS = {"mother": [1, 4, 8, 12, 29, 37, 52], "father": [4, 17, 22, 44], "stranger": [88]}
@@ -41,13 +47,13 @@ TOOLS = """
 
 
 def measure(page, expression):
-    return page.run(f"() => {{ {TOOLS} return {expression} }}")
+    return page.run(f"food => {{ {TOOLS} return {expression} }}", ANY_FOOD)
 
 
 def check_heads(page):
     """No bird overlaps a cuckoo's head, unless it's bringing food."""
     intruders = measure(page, """all(".cuckoo circle.back").flatMap(skull =>
-      all(":is(.cuckoo, .warbler, .crow):not(:has(.grub))")
+      all(`:is(.cuckoo, .warbler, .crow):not(:has(${food}))`)
         .filter(bird => !bird.contains(skull) && touches(skull.parentNode, bird))
         .map(bird => bird.getAttribute("class")))""")
     assert not intruders, f"A {intruders[0]} overlaps a cuckoo's head."
@@ -57,14 +63,33 @@ def check_feeding(page):
     """The food that the mother brings is in front of the reader's head, and she comes from that side."""
     # These are in the head's own units. Its beak points along x, and its skull has a radius of 26.
     places = measure(page, """all(".cuckoo:not(.reflection *) circle.back").flatMap(skull =>
-      all(".mother:has(.grub) :is(.grub, .pupil)").map(part => {
+      all(`.mother:has(${food}) :is(${food}, .pupil)`).map(part => {
         const { x, y, width, height } = part.getBoundingClientRect()
         return new DOMPoint(x + width / 2, y + height / 2).matrixTransform(skull.getScreenCTM().inverse()).toJSON()
       }))""")
     if places:
-        grub, eye = places
-        assert eye["x"] > grub["x"] > max(20, abs(grub["y"])), "The reader's beak isn't turned to her."
+        food, eye = places
+        assert eye["x"] > food["x"] > max(20, abs(food["y"])), "The reader's beak isn't turned to her."
     return bool(places)
+
+
+def check_food(page):
+    """Where the text names any food, no other is drawn. Food that the chosen deed names is drawn."""
+
+    def named_in(selector):
+        return {food for food in FOODS for text in page.texts(selector) if re.search(rf"\b{food}\b", text)}
+
+    drawn = {food for food in FOODS if page.texts(f".figures .{food}")}
+    told = named_in("h1, .telling, .settled strong, .outcome")
+    assert not told or drawn <= told, f"The picture has {drawn - told}, but the text has {told}."
+    assert named_in(".settled strong") <= drawn, f"The deed is about {named_in('.settled strong')}, which isn't drawn."
+
+
+def check_wings(page, is_flight):
+    """Both of the reader's wings are out just when they fly, or their deed is to beat or spread them."""
+    is_told = any(re.search("(beat|spread) your wings", deed) for deed in page.texts(".settled strong"))
+    wings = measure(page, 'all(".cuckoo:not(:is(.elder, .reflection, .far-off) *) .far-wing").length')
+    assert wings == (is_flight or is_told), f"The reader's wings should be {'folded' if wings else 'out'}."
 
 
 def check_footing(page, is_flight):
@@ -122,6 +147,8 @@ with open_page() as page:
             check_heads(page)
             if not is_flight and check_feeding(page):
                 meals.add(day)
+            check_food(page)
+            check_wings(page, is_flight)
             check_footing(page, is_flight)
             check_pip(page, day, was_kept=letters.startswith("w"))
             check_tails(page, day, lay_flat=letters[2:3] == "w")
