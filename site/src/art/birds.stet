@@ -96,15 +96,29 @@ view NearWing() {
 }
 
 // The cuckoo before it has a tail. It sits on the origin.
-pub view Nestling(face: Face, is_bare: Bool = false) {
+pub view Nestling(face: Face, is_bare: Bool = false, spreads_wings: Bool = false) {
   <g class="cuckoo" class.bare={is_bare}>
+    if spreads_wings {
+      <path
+        class="far-wing"
+        d="M40-68C78-78 114-52 126-6L110-20L108-6L94-22L88-10L76-26L68-16L50-30z"
+      />
+    }
     <path class="back" d="M-62 0C-72-50-30-76 6-66L22-92L58-76C60-50 64-24 52 0z"/>
     if not is_bare {
       <path class="breast" d="M58-56C61-38 62-20 52 0H8C24-16 30-36 32-58z"/>
       <path class="bars" d="M35-48q10 5 20 2M31-35q12 6 25 3M25-22q14 6 29 4"/>
       <path class="tufts" d="M26-112l-8-13M36-115l-2-15M-30-64l-8-11M-46-52l-11-8"/>
     }
-    <path class="wing" d="M10-46C-14-58-44-38-54-12C-26-10 10-18 10-46z"/>
+    if spreads_wings {
+      <path
+        class="wing"
+        d="M18-60C-20-88-92-72-122-6L-102-20L-100-6L-84-26L-78-14L-64-36L-56-28C-40-54-16-52-4-36C10-36 20-46 18-60z"
+      />
+      <path class="quills" d="M-30-66C-60-62-86-46-102-24M-34-58C-54-54-72-44-84-29"/>
+    } else {
+      <path class="wing" d="M10-46C-14-58-44-38-54-12C-26-10 10-18 10-46z"/>
+    }
     <g transform="translate(40 -90) rotate({if face == :gaping { -35 } else { 0 }})">
       <Head face={face} is_blind={is_bare}/>
     </g>

@@ -77,7 +77,10 @@ pub view Flood(pick: Stance?, has_pip: Bool, mothers_tail: Tail) {
       size={1.5}
       tilt={if pick == :dare { 16 } else { 0 }}
     >
-      <Nestling face={if pick == :wait { Face.asleep } else { :watchful }}/>
+      <Nestling
+        face={if pick == :wait { Face.asleep } else { :watchful }}
+        spreads_wings={pick == :wait}
+      />
     </At>
     if has_pip { <At x={340} y={492} size={1.25}><Pip/></At> }
   </Nest>
