@@ -99,6 +99,8 @@ doubts, whether rolled back to or still open in a tab, drops a life's doubts whe
 ### The story agrees with itself
 
 - An outcome and its picture show the deed that you chose. Told to hold tight, you keep hold.
+- Where the text names any food, the picture has no other, and food that your deed names is drawn. A
+  picture shows one moment, so it may leave out the rest, such as the caterpillar that comes later on day 8.
 - A sentence that recalls an earlier day makes it clear whom it means.
 - If you kept the other egg, Pip is pictured on each day that the text has her, before and after the
   choice. If you threw it out, she never is.
@@ -221,8 +223,9 @@ The proofs take the story's text and the table of phrases as given. They don't c
 - That doubting changes no later suggestion until a catch, and that no answer has a phrase in it that
   could be borrowed.
 - That the pictures agree with the story. test/pictures.py measures every day's, before and after
-  either choice: whether you're perched or flying, what touches your head, whether your beak is turned
-  to your mother's food, how much of Pip shows on a laptop and a phone, and each warbler's tail.
+  either choice: whether you're perched or flying, whether your wings are out, what touches your head,
+  which food is drawn, whether your beak is turned to your mother's, how much of Pip shows on a laptop
+  and a phone, and each warbler's tail.
 - That the picture's edge cuts nobody off. test/framing.py tries every picture against 225 windows, from
   320 to 3840 each way, with text at 100% and 200%.
 - That large text fits. test/large_text.py measures every day's screens, the endings, their reprints, the
@@ -242,8 +245,8 @@ The proofs take the story's text and the table of phrases as given. They don't c
 
 Nothing else checks that the prose is true to itself, as in whether an outcome describes its deed,
 except on day 22, or whether an answer's wording suits what the doubt found. Whether the pictures, dark
-mode and the print styles look good, and whether Pip is easy to tell from her parents, was checked only
-by eye.
+mode and the print styles look good, whether each food looks like its name, and whether Pip is easy to
+tell from her parents, was checked only by eye.
 
 ## Where things are
 

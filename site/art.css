@@ -63,7 +63,7 @@
 .pupil { fill: #1c1714 }
 .crow { fill: #1d1f28 }
 
-.legs, .brow, .grub, .bars, .quills, .tufts, .tail-spots, .eyelid, .gape-edge, .cries, .silk, .rings, .whorl {
+.legs, .brow, .grub, .limbs, .bars, .quills, .tufts, .tail-spots, .eyelid, .gape-edge, .cries, .silk, .rings, .whorl {
   fill: none;
   stroke-width: 3;
   stroke-linecap: round;
@@ -73,7 +73,6 @@
 .legs { stroke: var(--legs) }
 .cuckoo .legs { stroke-width: 5 }
 .brow { stroke: var(--breast); stroke-width: 2 }
-.grub { stroke: #8fc43c; stroke-width: 5 }
 .bars { stroke: var(--wing) }
 .quills, .tufts { stroke: var(--back) }
 .tail-spots { stroke: var(--breast); stroke-width: 5 }
@@ -84,6 +83,13 @@
 .beating { animation: beat 0.9s ease-in-out infinite alternate }
 .warbler .beating { animation-duration: 0.35s }
 
+.grub { stroke: #8fc43c; stroke-width: 5 }
+.gnat, .midge, .spider { fill: currentColor; color: #2e2622 }
+.greenfly { fill: #8fd13c; color: #3f6b1c }
+.moth { fill: currentColor; color: #5f4a35 }
+.limbs { stroke: currentColor; stroke-width: 1.3 }
+.wings { fill: #f6f1e2; stroke: currentColor; stroke-width: 0.8 }
+.moth .wings { fill: #e6d8bb }
 .snail { fill: #e3d3b0; stroke: #e3d3b0; stroke-width: 2 }
 .snail circle { fill: #c2853f; stroke: none }
 .whorl { stroke: #6d4620; stroke-width: 2 }

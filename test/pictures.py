@@ -53,7 +53,7 @@ def measure(page, expression):
 def check_heads(page):
     """No bird overlaps a cuckoo's head, unless it's bringing food."""
     intruders = measure(page, """all(".cuckoo circle.back").flatMap(skull =>
-      all(`:is(.cuckoo, .warbler, .crow):not(:has(${food}))`)
+      all(`:is(.cuckoo, .warbler, .crow):not(.mother:has(${food}))`)
         .filter(bird => !bird.contains(skull) && touches(skull.parentNode, bird))
         .map(bird => bird.getAttribute("class")))""")
     assert not intruders, f"A {intruders[0]} overlaps a cuckoo's head."

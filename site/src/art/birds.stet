@@ -1,4 +1,5 @@
 // The birds. A perched one has its feet at the origin, and a flying one its middle.
+import ./food { Food, Morsel }
 import ./stage { At }
 
 pub type Tail = whole | short
@@ -6,7 +7,7 @@ pub type Tail = whole | short
 // Every picture has to say which grown warbler it means, and what's left of the mother's tail.
 pub type Who = mother(Tail) | father | stranger
 
-pub view Warbler(who: Who, has_food: Bool = false) {
+pub view Warbler(who: Who, food: Food? = none) {
   tail = if who is :mother(:short) {
     "L-37-28L-31-23L-36-15L-28-18L-29-10"
   } else {
@@ -25,13 +26,13 @@ pub view Warbler(who: Who, has_food: Bool = false) {
     />
     <path class="wing" d="M10-46C-4-50-22-36-36-19C-14-19 12-28 10-46z"/>
     <path class="brow" d="M17-61Q25-65 32-61"/>
-    if has_food { <path class="grub" d="M50-62q7 6 2 13t3 12"/> }
+    if food is some(held) { <At x={53} y={-53}><Morsel food={held}/></At> }
     <path class="beak" d="M35-58L55-53L35-50z"/>
     <circle class="pupil" cx="26" cy="-57" r="2.6"/>
   </g>
 }
 
-pub view FlyingWarbler(who: Who) {
+pub view FlyingWarbler(who: Who, food: Food? = none) {
   tail = if who is :mother(:short) { "L-36-6L-31 0L-37 3L-31 5L-35 11" } else { "L-62-6L-60 8" }
 
   <g class="warbler" class.mother={who is :mother(_)} class.father={who is :father}>
@@ -42,6 +43,7 @@ pub view FlyingWarbler(who: Who) {
     />
     <path class="breast" d="M42-1L34 6C24 22-8 24-26 8C-4 10 14 6 24-1z"/>
     <path class="wing beating" d="M12 0C16-26-2-50-28-58C-30-36-24-16-14 0z"/>
+    if food is some(held) { <At x={56} y={-3}><Morsel food={held}/></At> }
     <path class="beak" d="M40-8L58-3L40 0z"/>
     <circle class="pupil" cx="31" cy="-8" r="2.6"/>
   </g>

@@ -9,7 +9,7 @@ pub view LastBeakful(pick: Stance?, mothers_tail: Tail) {
   if pick == :dare {
     <At x={540} y={250} size={0.7} tilt={-14}><FlyingCuckoo/></At>
     <At x={350} y={538} size={1.4} tilt={-10}>
-      <Warbler who={:mother(mothers_tail)} has_food={true}/>
+      <Warbler who={:mother(mothers_tail)} food={:grub}/>
     </At>
   } else {
     <At x={390} y={538} size={1.7}>
@@ -17,7 +17,7 @@ pub view LastBeakful(pick: Stance?, mothers_tail: Tail) {
     </At>
     (x, y) = if pick is none { (338, 430) } else { (374, 406) }
     <At x={x} y={y} size={1.25} tilt={if pick is none { -8 } else { 0 }}>
-      <Warbler who={:mother(mothers_tail)} has_food={true}/>
+      <Warbler who={:mother(mothers_tail)} food={:grub}/>
     </At>
   }
 }

@@ -1,6 +1,7 @@
 // The second chapter's pictures.
 import ../rules/scene { Stance }
 import ./birds { Cuckoo, Face, FledgedPip, FlyingCuckoo, FlyingWarbler, Tail, Warbler }
+import ./food { Food }
 import ./marsh { Bank }
 import ./stage { At }
 import ./trees { BentReed, Bough, DeadAlder, HauledReed, Willow }
@@ -41,7 +42,7 @@ pub view Forbidden(pick: Stance?, mothers_tail: Tail) {
       <Cuckoo face={if pick is none { Face.watchful } else { :gaping }}/>
     </At>
     <At x={530} y={350} size={1.1} faces_left={true} tilt={-18}>
-      <Warbler who={:mother(mothers_tail)} has_food={pick == :wait}/>
+      <Warbler who={:mother(mothers_tail)} food={if pick == :wait { Food.greenfly } else { none }}/>
     </At>
   }
 }
@@ -102,7 +103,7 @@ pub view Mob(pick: Stance?, mothers_tail: Tail) {
     </At>
   }
   if is_fed {
-    <At x={358} y={398} tilt={-4}><Warbler who={:mother(mothers_tail)} has_food={true}/></At>
+    <At x={346} y={404} tilt={-4}><Warbler who={:mother(mothers_tail)} food={:moth}/></At>
   } else {
     <g class="tits">
       for i, (x, y, faces_left) in places key i {

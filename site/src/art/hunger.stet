@@ -1,6 +1,7 @@
 // The first chapter's pictures. Each shows the question while `pick` is none, and then the outcome.
 import ../rules/scene { Stance }
 import ./birds { Crow, Cuckoo, Face, FlyingWarbler, Nestling, Pip, Tail, Warbler }
+import ./food { Food }
 import ./marsh { Reed }
 import ./nest { Egg, Nest }
 import ./stage { At }
@@ -20,7 +21,7 @@ pub view OtherEgg(pick: Stance?) {
       }
     </g>
     <At x={520} y={466} size={1.3} tilt={16} faces_left={true}>
-      <Warbler who={:mother(:whole)} has_food={true}/>
+      <Warbler who={:mother(:whole)} food={:grub}/>
     </At>
   }
 }
@@ -37,10 +38,13 @@ pub view RedMouth(pick: Stance?, has_pip: Bool) {
       <Warbler who={:mother(:whole)}/>
     </At>
   } else {
-    <At x={542} y={390} size={1.3} tilt={24} faces_left={true}>
-      <Warbler who={:mother(:whole)} has_food={true}/>
+    (x, y) = if pick is none { (542, 390) } else { (556, 378) }
+    <At x={x} y={y} size={1.3} tilt={24} faces_left={true}>
+      <Warbler who={:mother(:whole)} food={:gnat}/>
     </At>
-    <At x={250} y={230} size={1.1} tilt={14}><FlyingWarbler who={:father}/></At>
+    <At x={250} y={230} size={1.1} tilt={14}>
+      <FlyingWarbler who={:father} food={if pick is none { Food.spider } else { :midge }}/>
+    </At>
   }
   if pick == :dare {
     <path class="cries" d="M452 270l-4-34M486 268l14-32M420 280l-18-28"/>
@@ -84,6 +88,7 @@ pub view Flood(pick: Stance?, has_pip: Bool, mothers_tail: Tail) {
     </At>
     if has_pip { <At x={340} y={492} size={1.25}><Pip/></At> }
   </Nest>
+  if pick == :dare { <At x={594} y={414} tilt={-50}><Snail/></At> }
   <At x={254} y={396} size={1.25}><Warbler who={:mother(mothers_tail)}/></At>
   if pick != :wait { <Rain/> }
 }
