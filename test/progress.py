@@ -3,6 +3,8 @@
 
 It looks at pixels, because forced colors change what's painted.
 """
+import itertools
+
 from support.page import open_page
 
 # An egg is filled in if its middle stands out from the paper beside the row.
@@ -32,3 +34,12 @@ with open_page() as page:
     for scheme in ["light", "dark"]:
         eggs = read_eggs(page, scheme, forced="active")
         assert eggs == "●●●●●●○○○○○○○", f"On day 29, in {scheme} forced colors, the eggs are {eggs}."
+
+    faults = []
+    for done in range(14):
+        page.open_after("w" * done)
+        for scheme, forced in itertools.product(["light", "dark"], ["none", "active"]):
+            eggs = read_eggs(page, scheme, forced)
+            if eggs != "●" * done + "○" * (13 - done):
+                faults.append(f"After {done} choices, in {scheme} with forced colors {forced}, the eggs are {eggs}.")
+    assert not faults, f"{len(faults)} rows are wrong:\n" + "\n".join(faults)
