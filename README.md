@@ -117,6 +117,7 @@ doubts, whether rolled back to or still open in a tab, drops a life's doubts whe
 - A laptop has the picture beside the text, and an upright phone has it on top.
 - With the browser's text at up to 200%, in a window that's 375 or more wide, no screen or dialog scrolls
   sideways, and no words or buttons are cut off or overlap. A notice floats over the page until it goes.
+- The row of eggs has one filled in for each choice made, in forced colors too.
 
 ### Proved
 
@@ -230,6 +231,8 @@ The proofs take the story's text and the table of phrases as given. They don't c
   320 to 3840 each way, with text at 100% and 200%.
 - That large text fits. test/large_text.py measures every day's screens, the endings, their reprints, the
   dialogs and the notices, in a sample of windows and text sizes, with a mouse and with touch.
+- That the row of eggs fills in. test/progress.py reads its pixels in light and dark mode, with and
+  without forced colors.
 - That a sentence which recalls an earlier day opens with "he" or "she" only if the day has such a bird.
 - That "Words you took" neither covers nor dims a suggestion in four windows from 1280 by 800 up, and
   that dialogs have the page's colors in light and dark mode (test/dialogs.py).

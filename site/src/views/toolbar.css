@@ -14,6 +14,11 @@
 
 .progress .done { background: var(--faint-ink) }
 
+/* Forced colors take away any background that isn't one of the system's own. */
+@media (forced-colors: active) {
+  .progress .done { background: CanvasText }
+}
+
 /* With large text, the eggs need a row of their own. */
 @container (width < 16.5rem) {
   .toolbar { flex-wrap: wrap; justify-content: space-between }
