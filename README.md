@@ -93,8 +93,18 @@ suggestions must give them to newly hatched lives only. Tellings, outcomes, moti
 wording of the voices' answers may be edited freely.
 
 A life that was saved before there were doubts has all three. Up to and including the day of its first
-catch, a life has the suggestions that it would have had without doubting. A version from before
-doubts, whether rolled back to or still open in a tab, drops a life's doubts when it next saves.
+catch, a life has the suggestions that it would have had without doubting.
+
+Going back to a version from before doubts can lose something. This was tried by hand, in real builds.
+
+- **A tab that was left open** saves as usual, until a tab of today's version saves anything. From then
+  on, the choices made in the old tab are lost, and it says that it couldn't save. A reload goes back
+  to what today's version saved, with the doubts kept.
+- **A rollback** opens the life with all its choices, and drops its doubts when it next saves.
+- **The very first version,** like any before commit bd6176d, keeps its bookmark in another place, and
+  never sees what a later one saved. A tab of it loses its choices in the same way, but with no warning.
+  A rollback to it opens the life where that version last left it, or else the cover. Once today's
+  version is back, so is the life that it saved, with its doubts, and the choices made in between are lost.
 
 ### The story agrees with itself
 
