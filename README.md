@@ -66,9 +66,8 @@ These were decided here.
 - Taking the phrase again, striking it off and restoring it leave that line alone. So after a restoring,
   the reprint may trace a loan to a later day than the list gives.
 
-**One part departs from the ticket,** which asks for the name at once. That would tell you who made an
-unsigned suggestion as soon as you had followed it, with no doubt spent, and spoil the guess. So the
-rule below about authors comes first.
+Giving every name at once would tell you who made an unsigned suggestion as soon as you had followed it,
+with no doubt spent, and spoil the guess. So the rule below about authors comes first.
 
 - If the suggestion was unsigned, the line reads "First from an unnamed voice, day 22" until the ending,
   which comes after your guess. Then it has the name.

@@ -1,5 +1,7 @@
 # Reviews
 
+Nothing below is still open. The bug is fixed, the questions are settled, and README.md has the rules.
+
 ## 2027-01-09, at b312ee7
 
 **No bug found.** All of this was tried on the built site, in Chromium.

@@ -95,3 +95,11 @@ test "a suggestion that was caught is named at once, but not if the other was th
   play(tab, moves)
   expect row(tab, "You knew this") == "You knew this in the egg. 1 time First from {voice}, day 12"
 }
+
+test "a voice stays unnamed even once an answer has named it and that day" {
+  tab = open_after("wwdww")
+  play(tab, "W")
+  sources = tab.texts(css("#answer .sources")).join("")
+  expect sources.starts_with("Borrowed from Reed: ") and sources.contains("a refrain from day 12")
+  expect row(tab, "There, now.").contains("First from an unnamed voice, day 12")
+}
