@@ -143,3 +143,19 @@ test "day 76 names the grey bird, if the reader met her" {
   tab = open_after("wwwwwwww{day_44}ww")
   expect tab.texts(css(".telling")).join("").ends_with(ending)
 }
+
+test "the prompt says when the voices stop giving their names" {
+  tab = open_after("")
+  for pick in ["d", "d", "w"] {
+    expect tab.texts(css(".prompt")) == ["Two voices speak. Which will you follow?"]
+    play(tab, pick)
+  }
+
+  for move in ["W", "w"] {
+    expect tab.texts(css(".prompt"))
+      == ["They have stopped giving their names. But you know them by now."]
+    play(tab, move)
+  }
+
+  expect tab.texts(css(".prompt")) == ["Which will you follow?"]
+}

@@ -1,6 +1,6 @@
 // Asking "Who's there?", and what the day's page shows afterward.
 import test_tabs { BrowserTab, css, open_tab }
-import ./helpers { heading, open_after, play, saved }
+import ./helpers { heading, open_after, play, saved, words_taken }
 
 with test_tabs
 
@@ -53,6 +53,16 @@ test "a caught voice is signed, traced and shown up, and a reload changes none o
   expect tab.count(css(authors)) == 0 and tab.count(css(".doubt")) == 2
   expect words(tab)[0] is "Dear heart, climb out onto the reeds."
     | "Little one, climb out onto the reeds."
+}
+
+test "Reed can be caught too, and loses the pet name that it took from Blood" {
+  tab = open_after("ddw")
+  play(tab, "W")
+  expect tab.texts(css("#choose-wait .name, .finding")) == ["Reed", "Caught"]
+  expect tab.texts(css("#answer q")) == ["Oh, it is only me. I never could do the accent."]
+  expect tab.texts(css(".sources")) == ["Borrowed from Blood: a pet name from day 4."]
+  expect words_taken(tab, ".struck")
+    == ["Grey one 1 time First from Blood, day 4 struck off on day 12"]
 }
 
 test "a caught suggestion can be followed, and is still signed in the outcome" {

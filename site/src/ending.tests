@@ -1,5 +1,5 @@
 import test_tabs { BrowserTab, css, wait }
-import ./helpers { heading, open_after, stances, turncoat }
+import ./helpers { heading, open_after, play, stances, turncoat, words_taken }
 
 with test_tabs
 
@@ -57,6 +57,17 @@ test "the last choice can settle it for the warblers, though the reader guesses 
   // The ninth warbler is Pip.
   expect tab.count(css(".stage .elder")) == 0 and tab.count(css(".stage .warbler")) == 9
   expect tab.count(css(".stage .pip")) == 1
+}
+
+test "five days to eight is a close ending, and four to nine isn't" {
+  (ninth, followed, arrival) = each(
+    ("w", ("5", "8"), "You turn around."),
+    ("d", ("4", "9"), "No cuckoo has ever gone this way."),
+  )
+  tab = open_after("wwdwwddw{ninth}wdwd")
+  tab.click("Mostly Reed")
+  expect tab.texts(css(".tally dd"))[..2] == [followed.0, followed.1]
+  expect tab.has_text(css(".arrival"), arrival)
 }
 
 test "the reprint has every suggestion word for word, tinted by its author" {
@@ -151,6 +162,20 @@ test "a disguise that I'm left with by a wrong doubt has worked" {
 test "a caught disguise hasn't worked, even if I follow it" {
   tab = open_ending("wwdwDdddwddwdw")
   expect tab.texts(css(".tally dd")) == ["1", "12", "0 of 10", "1 of 1"]
+}
+
+test "a catch on the last day is counted, and that day's choice still restores phrases" {
+  set_time_limit(120s)
+  tab = open_after("wwdwwddwddwd")
+  play(tab, "D")
+  expect tab.texts(css("#choose-dare .name, .finding")) == ["Blood", "Caught"]
+  expect tab.texts(css(".sources"))
+    == ["Borrowed from Reed: a pet name from day 1, a reason from day 22, a refrain from day 1."]
+  play(tab, "w")
+  tab.click("Mostly Reed")
+  expect tab.texts(css(".tally dd")) == ["0", "13", "0 of 10", "1 of 1"]
+  expect words_taken(tab, ".struck :is(q, small:last-child)")
+    == ["If you fall, you fall among family.", "struck off on day 88"]
 }
 
 test "the chart and the reprint mark each catch, and the reprint has the answer that was given" {

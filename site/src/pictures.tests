@@ -57,6 +57,19 @@ test "Pip is in the willow on day 22, near me on day 44 and asleep on day 63" {
   }
 }
 
+test "the picture fills a laptop's left half, and has equal margins on a large upright screen" {
+  set_time_limit(120s)
+  tab = open_after("wwwww")
+  tab.resize(1280, 800)
+  expect tab.bounding_box(css(".stage"))
+    == BoundingBox { x: 0.0, y: 0.0, width: 640.0, height: 800.0 }
+  tab.resize(912, 1368)
+  picture = tab.bounding_box(css(".stage"))
+  expect picture.x == 0.0 and picture.width == 456.0 and picture.height.round() == 671.0
+  margin_below = 1368.0 - picture.y - picture.height
+  expect (picture.y - margin_below).abs() < 0.1
+}
+
 // In each window, the picture has this many of these parts, and its edge cuts none of them.
 fn expect_whole(tab: BrowserTab, parts: Str, count: Int, windows: [(Int, Int)]) {
   for (width, height) in windows {

@@ -114,6 +114,16 @@ test "starting over asks first, and forgets the life only if the reader agrees" 
   expect heading(tab) == "The other egg" and tab.count(css(".progress .done")) == 0
 }
 
+test "Escape closes the question about starting over, and keeps the life" {
+  tab = open_after("wwd")
+  tab.click("Start over")
+  expect tab.is_visible("Go back into the egg?")
+  tab.press("escape")
+  expect tab.count(css("dialog")) == 0 and heading(tab) == "Three days of rain"
+  tab.reload()
+  expect heading(tab) == "Three days of rain"
+}
+
 test "a question that's left open can't forget the life that another tab has since hatched" {
   first = open_after("d")
   first.click("Start over")
