@@ -123,6 +123,5 @@ def check_colors(page, setting):
 
 with open_page() as page:
     for media, scheme in [("screen", "light"), ("screen", "dark"), ("print", "light")]:
-        features = [{"name": "prefers-color-scheme", "value": scheme}]
-        page.call("Emulation.setEmulatedMedia", media=media, features=features)
+        page.emulate(media=media, scheme=scheme)
         check_colors(page, f"{scheme} {media}")

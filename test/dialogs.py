@@ -86,8 +86,7 @@ def check_reach(page, letters, size, width, height, by_keys):
 
 with open_page() as page:
     for scheme in ["light", "dark"]:
-        wishes = {"prefers-color-scheme": scheme, "prefers-reduced-motion": "reduce"}
-        page.call("Emulation.setEmulatedMedia", features=[{"name": k, "value": v} for k, v in wishes.items()])
+        page.emulate(scheme=scheme, motion="reduce")
         for button in [WORDS_TAKEN, START_OVER]:
             check_paper(page, button)
         for day in range(13):

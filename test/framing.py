@@ -84,7 +84,7 @@ def every_frame(page):
 
 
 with open_page() as page:
-    page.call("Emulation.setEmulatedMedia", features=[{"name": "prefers-reduced-motion", "value": "reduce"}])
+    page.emulate(motion="reduce")
     page.resize(1280, 800)
     subjects = [(screen, *it) for screen in every_screen(page) for it in page.run(FIND_SUBJECTS, SUBJECTS)]
     assert {selector for _, selector, _ in subjects} == set(SUBJECTS), "Something is never drawn."

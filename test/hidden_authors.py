@@ -42,7 +42,7 @@ def live(page, letters, seed):
 
 with open_page() as page:
     # Motion changes no markup, and drawing it is slow.
-    page.call("Emulation.setEmulatedMedia", features=[{"name": "prefers-reduced-motion", "value": "reduce"}])
+    page.emulate(motion="reduce")
     for letters in PICKS:
         first, darers, endings, origins = {}, [], set(), set()
         for seed in SEEDS:

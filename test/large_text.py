@@ -159,7 +159,7 @@ def check_every_screen(page, settings):
 
 # With a mouse, each suggestion also shows its key, and so has less room for its words.
 with open_page(has_mouse=True) as page:
-    page.call("Emulation.setEmulatedMedia", features=[{"name": "prefers-reduced-motion", "value": "reduce"}])
+    page.emulate(motion="reduce")
     for percent in [100, 150, 200]:
         check_day_29(page, percent)
     assert page.run("() => document.querySelector('.key').checkVisibility()")

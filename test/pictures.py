@@ -136,7 +136,7 @@ def check_tails(page, day, lay_flat):
 
 
 with open_page() as page:
-    page.call("Emulation.setEmulatedMedia", features=[{"name": "prefers-reduced-motion", "value": "reduce"}])
+    page.emulate(motion="reduce")
     page.resize(*LAPTOP)
     faults, meals = [], set()
     for letters, is_outcome in every_picture():

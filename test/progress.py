@@ -23,8 +23,7 @@ READ_EGGS = """async png => {
 
 
 def read_eggs(page, scheme, forced):
-    wishes = {"prefers-color-scheme": scheme, "forced-colors": forced, "prefers-reduced-motion": "reduce"}
-    page.call("Emulation.setEmulatedMedia", features=[{"name": k, "value": v} for k, v in wishes.items()])
+    page.emulate(scheme=scheme, forced_colors=forced, motion="reduce")
     return page.run(READ_EGGS, page.call("Page.captureScreenshot")["data"])
 
 

@@ -76,6 +76,12 @@ class Page:
     def resize(self, width, height):
         self.call("Emulation.setDeviceMetricsOverride", width=width, height=height, deviceScaleFactor=1, mobile=False)
 
+    def emulate(self, media="screen", scheme="light", forced_colors="none", motion="no-preference"):
+        """Each call sets all four, so any that's left out goes back to its default."""
+        wishes = {"prefers-color-scheme": scheme, "forced-colors": forced_colors, "prefers-reduced-motion": motion}
+        features = [{"name": name, "value": value} for name, value in wishes.items()]
+        self.call("Emulation.setEmulatedMedia", media=media, features=features)
+
     def set_text_size(self, percent):
         """This is the browser's own setting, so a media query in rems follows it too."""
         size = 16 * percent // 100
