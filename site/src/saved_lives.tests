@@ -10,7 +10,7 @@ import test_tabs { css, open_tab }
 import ./helpers { heading, open_after, play }
 import ./rules/bookmark { Bookmark }
 import ./rules/life { Life }
-import ./rules/reckoning { answer_on }
+import ./rules/answer { answer_on }
 import ./rules/suggestion { Suggestion }
 
 // The bookmark is spelled out as browsers hold it, so that it can't gain a field when Bookmark

@@ -2,7 +2,9 @@ import random
 import ../helpers { bookmark_after }
 import ./bookmark { Bookmark }
 import ./life { Life, replay }
-import ./reckoning { Origin, answer_on, loans, origin_of }
+import ./answer { answer_on }
+import ./loan { loans }
+import ./words_taken { Origin, origin_of }
 import ./suggestion { Offer }
 
 fn lived(letters: Str, seed: u32 = 1) -> Life { bookmark_after(letters, seed: seed).life() }

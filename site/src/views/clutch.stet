@@ -3,7 +3,7 @@
 import icons { Icon }
 import ../rules/doubt { Finding, doubts_in }
 import ../rules/life { Life }
-import ../rules/reckoning { Answer, answer_on }
+import ../rules/answer { Answer, answer_on }
 import ../rules/suggestion { Suggestion, Turn }
 import ../rules/voices { Voice }
 import ../story/story { scenes }

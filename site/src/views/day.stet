@@ -4,7 +4,8 @@ import widgets/shortcuts { KeyCaps }
 import ../keys { key_for }
 import ../reading
 import ../rules/life { Life, signed_days }
-import ../rules/reckoning { answer_on, loans }
+import ../rules/answer { answer_on }
+import ../rules/loan { loans }
 import ../rules/scene { Scene, Stance }
 import ../rules/suggestion { Offer, Suggestion, Turn }
 import ../story/story { scenes }

@@ -2,7 +2,7 @@
 import icons { Icon }
 import ../reading
 import ../rules/life { Life }
-import ../rules/reckoning { Tally, tally }
+import ../rules/tally { Tally, tally }
 import ../rules/voices { Voice }
 import ../story/endings
 import ./name { Name }

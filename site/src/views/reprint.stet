@@ -1,7 +1,8 @@
 // The whole life again, with every suggestion tinted by its true author.
 import icons { Icon }
 import ../rules/life { Life }
-import ../rules/reckoning { Answer, Loan, answer_on, loans }
+import ../rules/answer { Answer, answer_on }
+import ../rules/loan { Loan, loans }
 import ../rules/scene { Chapter, Stance }
 import ../rules/suggestion { Suggestion, Turn }
 import ../story/story { scenes }

@@ -4,7 +4,7 @@ import icons { Icon }
 import widgets/dialog
 import ../reading
 import ../rules/life { Life }
-import ../rules/reckoning { Origin, Persuader, caught_on, origin_of, persuaders }
+import ../rules/words_taken { Origin, Persuader, caught_on, origin_of, persuaders }
 import ../story/story { scenes }
 
 pub view Toolbar(life: Life, is_ending: Bool) {

@@ -1,7 +1,8 @@
 // The parts of a suggestion whose author is known, whether from a doubt or in the reprint.
 import icons { Drawing, Icon }
 import ../rules/doubt { Finding }
-import ../rules/reckoning { Answer, Loan }
+import ../rules/answer { Answer }
+import ../rules/loan { Loan }
 import ../rules/suggestion { Suggestion }
 import ../rules/voices { Phrase, Voice }
 import ../story/story { scenes }

@@ -1,150 +1,10 @@
-// What the page counts up and traces back in a life.
-import ../story/answers
+// What "Words you took" lists: each phrase, when it was first taken, and whether it's struck off.
 import ./disguise { accepted_phrases, was_accepted }
-import ./doubt { Finding, doubts_in, is_restored_on, is_struck, struck_on }
+import ./doubt { is_struck, struck_on }
 import ./life { Life }
 import ./scene { Stance }
-import ./suggestion { Turn, times_followed }
+import ./suggestion { Turn }
 import ./voices { Phrase, Voice }
-
-pub data Tally {
-  blood: Int,
-  reed: Int,
-  // The days on which a voice wore a disguise, and those on which the reader followed it without
-  // having caught it.
-  disguises: Int,
-  fooled: Int,
-  // The doubts that were used, and those that were right.
-  doubts: Int = 0,
-  catches: Int = 0,
-}
-
-pub fn tally(turns: [Turn]) -> Tally {
-  claim result.blood == turns.count(turn => turn.accepted().author == :blood)
-  claim result.reed == turns.count(turn => turn.accepted().author == :reed)
-  claim result.disguises == turns.count(
-    turn => turn.accepted().is_disguised()
-      or turn.offer.suggestion(turn.pick.opposite()).is_disguised()
-  )
-  claim result.fooled
-    == turns.count(turn => turn.accepted().is_disguised() and turn.doubt != turn.pick)
-  claim result.doubts == turns.count(turn => turn.doubt is not none)
-  claim result.catches == turns.count(
-    turn => (turn.doubt == :dare and turn.offer.dare.is_disguised())
-      or (turn.doubt == :wait and turn.offer.wait.is_disguised())
-  )
-  claim result.blood + result.reed == turns.size
-  claim result.fooled <= result.disguises and result.catches <= result.doubts
-
-  Tally {
-    blood: times_followed(turns, :blood),
-    reed: times_followed(turns, :reed),
-    disguises: turns.count(
-      turn => turn.offer.dare.is_disguised() or turn.offer.wait.is_disguised()
-    ),
-    fooled: turns.count(turn => turn.accepted().is_disguised() and turn.doubt != turn.pick),
-    doubts: doubts_in(turns),
-    catches: turns.count(
-      turn => turn.doubt is some(stance) and turn.offer.suggestion(stance).is_disguised()
-    ),
-  }
-}
-
-// Whether the summer could easily have gone the other way.
-pub fn Tally.is_close(self) -> Bool { (@blood - @reed).abs() <= 3 }
-
-expect Tally { blood: 5, reed: 8, disguises: 0, fooled: 0 }.is_close()
-expect not Tally { blood: 9, reed: 4, disguises: 0, fooled: 0 }.is_close()
-
-// The latest day on which this phrase was restored, or else the first on which the reader accepted
-// a suggestion with it in.
-pub fn source_of(phrase: Phrase, past: [Turn]) -> Int? {
-  claim (result is none) == not was_accepted(phrase, past)
-  claim if result is some(day) { 0 <= day < past.size and past[day].accepted().says(phrase) }
-  claim if result is some(day) {
-    (is_restored_on(day, phrase, past) or not was_accepted(phrase, past[..day]))
-      and every later in day + 1..past.size { not is_restored_on(later, phrase, past) }
-  }
-
-  for day in reverse 0..past.size {
-    if is_restored_on(day, phrase, past) { return day }
-  }
-
-  past.find_where(turn => turn.accepted().says(phrase))
-}
-
-// A borrowed phrase, and the day that it was taken from.
-pub data Loan { key phrase: Phrase, source: Int }
-
-// What one of a day's suggestions had borrowed. The day may be the one that's still to be decided.
-pub fn loans(life: Life, day: Int, stance: Stance) -> List<Loan> {
-  require life.has_reached(day)
-  spec made = life.said_on(day, stance)
-  claim never panics
-  claim every phrase: Phrase {
-    (any loan in result { loan.phrase == phrase })
-      == (made.says(phrase) and phrase.owner != made.author)
-  }
-
-  claim result.size == made.phrases().count(phrase => phrase.owner != made.author)
-  claim every loan in result { source_of(loan.phrase, life.turns[..day]) == loan.source }
-
-  said = life.said_on(day, stance)
-  past = life.turns[..day]
-  borrowed = said.phrases().filter(phrase => phrase.owner != said.author)
-  borrowed.map(phrase => Loan {
-    phrase,
-    source: source_of(phrase, past) else panic("a life borrows only what was accepted"),
-  })
-}
-
-// The reprint says that a phrase was borrowed from the other voice, and names a day. There always
-// is one, and on that day the reader really did follow the other voice.
-pub proof fn a_loan_leads_to_its_lender(life: Life, day: Int, stance: Stance, phrase: Phrase) {
-  require life.has_reached(day)
-  claim {
-    said = life.said_on(day, stance)
-    if said.says(phrase) and phrase.owner != said.author {
-      source_of(phrase, life.turns[..day]) is some(source)
-        and life.turns[source].accepted().author == said.author.rival()
-    }
-  }
-}
-
-// What came of doubting one of a day's suggestions.
-pub data Answer { stance: Stance, voice: Voice, finding: Finding, line: Text }
-
-pub fn answer_on(life: Life, day: Int) -> Answer? {
-  require life.has_reached(day)
-  claim result?.stance == life.doubt_on(day)
-
-  // An answer is always true.
-  claim if result is some(answer) {
-    said = life.said_on(day, answer.stance)
-    answer.voice == said.author
-      and (answer.finding == :caught) == said.phrases().any(phrase => phrase.owner != said.author)
-  }
-
-  // Today, a suggestion is withdrawn just when the answer says that it was wronged.
-  claim if day == life.turns.size {
-    every stance: Stance {
-      life.is_withdrawn(stance) == (result?.stance == stance and result?.finding == :wronged)
-    }
-  }
-
-  stance = try life.doubt_on(day)
-  doubted = life.said_on(day, stance)
-  finding = if doubted.is_disguised() { Finding.caught } else { :wronged }
-  line = answers.line(doubted.author, finding, doubts_in(life.turns[..day]))
-  Answer { stance, voice: doubted.author, finding, line }
-}
-
-pub proof fn no_answer_is_given_twice(life: Life, earlier: Int, later: Int) {
-  require 0 <= earlier < later and life.has_reached(later)
-  claim if answer_on(life, earlier) is some(first) and answer_on(life, later) is some(second) {
-    first.line != second.line
-  }
-}
 
 pub data Persuader { key phrase: Phrase, times: Int }
 
