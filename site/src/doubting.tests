@@ -1,6 +1,6 @@
 // Asking "Who's there?", and what the day's page shows afterward.
 import test_tabs { BrowserTab, css, open_tab }
-import ./helpers { heading, open_after, play, saved, words_taken }
+import ./helpers { heading, open_after, play, saved, read_list }
 
 with test_tabs
 
@@ -61,7 +61,7 @@ test "Reed can be caught too, and loses the pet name that it took from Blood" {
   expect tab.texts(css("#choose-wait .name, .finding")) == ["Reed", "Caught"]
   expect tab.texts(css("#answer q")) == ["Oh, it is only me. I never could do the accent."]
   expect tab.texts(css(".sources")) == ["Borrowed from Blood: a pet name from day 4."]
-  expect words_taken(tab, ".struck")
+  expect read_list(tab, ".struck")
     == ["Grey one 1 time First from Blood, day 4 struck off on day 12"]
 }
 

@@ -1,5 +1,5 @@
 import test_tabs { BrowserTab, css, wait }
-import ./helpers { heading, open_after, play, stances, turncoat, words_taken }
+import ./helpers { heading, open_after, play, stances, turncoat, read_list }
 
 with test_tabs
 
@@ -174,7 +174,7 @@ test "a catch on the last day is counted, and that day's choice still restores p
   play(tab, "w")
   tab.click("Mostly Reed")
   expect tab.texts(css(".tally dd")) == ["0", "13", "0 of 10", "1 of 1"]
-  expect words_taken(tab, ".struck :is(q, small:last-child)")
+  expect read_list(tab, ".struck :is(q, small:last-child)")
     == ["If you fall, you fall among family.", "struck off on day 88"]
 }
 

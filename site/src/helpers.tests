@@ -52,7 +52,7 @@ pub fn play(tab: BrowserTab, letters: Str) {
 pub fn heading(tab: BrowserTab) -> Text { tab.texts(css("h1")).join("|") }
 
 // Opens "Words you took", reads some part of it, and closes it.
-pub fn words_taken(tab: BrowserTab, selector: Str) -> List<Text> {
+pub fn read_list(tab: BrowserTab, selector: Str) -> List<Text> {
   tab.click("Words you took")
   rows = tab.texts(css("dialog {selector}"))
   tab.click("Close")

@@ -1,18 +1,18 @@
 // The line under each phrase in "Words you took" that says where it was first taken.
 import test_tabs { BrowserTab, css, open_tab }
-import ./helpers { heading, open_after, play, turncoat, words_taken }
+import ./helpers { heading, open_after, play, turncoat, read_list }
 
 with test_tabs
 
 fn row(tab: BrowserTab, phrase: Str) -> Text {
-  words_taken(tab, "li").filter(it => it.starts_with(phrase)).join("|")
+  read_list(tab, "li").filter(it => it.starts_with(phrase)).join("|")
 }
 
 test "the line is there as soon as the phrase is listed" {
   tab = open_after("")
-  expect words_taken(tab, "p").join("").starts_with("None yet.")
+  expect read_list(tab, "p").join("").starts_with("None yet.")
   tab.click(css("#choose-wait"))
-  expect words_taken(tab, "li") == [
+  expect read_list(tab, "li") == [
     "Dear heart 1 time First from Reed, day 1",
     "There is enough, if nobody snatches. 1 time First from Reed, day 1",
     "We are right here. 1 time First from Reed, day 1",
@@ -23,7 +23,7 @@ test "each phrase has its own voice and the story's day, after a reload too" {
   tab = open_after("")
   play(tab, "dww")
   for _ in 0..2 {
-    expect words_taken(tab, "li") == [
+    expect read_list(tab, "li") == [
       "Stranger 1 time First from Blood, day 1",
       "Hunger is older than manners. 1 time First from Blood, day 1",
       "Never say sorry. 1 time First from Blood, day 1",
@@ -44,7 +44,7 @@ test "striking a phrase off and taking it from the other voice leave its line al
   expect row(tab, "My great chick")
     == "My great chick 1 time First from Reed, day 4 struck off on day 12"
   tab.click(css("#choose-dare"))
-  expect words_taken(tab, "li:first-child")
+  expect read_list(tab, "li:first-child")
     == ["My great chick 2 times First from Reed, day 4 struck off on day 12"]
 }
 
@@ -67,7 +67,7 @@ test "a life that was saved at its ending by an earlier version has every name" 
   saved = "\{\"seed\":1,\"picks\":[{picks}],\"is_lingering\":false,\"guess\":\"reed\"}"
   tab.store(each(:unsent, :local), "bookmark", saved)
   tab.reload()
-  rows = words_taken(tab, "li")
+  rows = read_list(tab, "li")
   expect rows.size == 15 and not rows.any(it => it.contains("unnamed"))
   expect rows[5] == "There, now. 4 times First from Reed, day 12"
   expect rows[12..] == [

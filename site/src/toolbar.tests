@@ -1,5 +1,5 @@
 import test_tabs { css, open_tab }
-import ./helpers { heading, open_after, play, saved, turncoat, words_taken }
+import ./helpers { heading, open_after, play, saved, turncoat, read_list }
 
 with test_tabs
 
@@ -60,33 +60,33 @@ test "words that tie are in the order that they were heard, and aren't grouped b
 
 test "a catch marks its phrase at once, and leaves the counts and the order alone" {
   tab = open_after("wwd")
-  before = words_taken(tab, "li")
+  before = read_list(tab, "li")
   play(tab, "D")
   for _ in 0..2 {
-    expect words_taken(tab, ".struck")
+    expect read_list(tab, ".struck")
       == ["My great chick 1 time First from Reed, day 4 struck off on day 12"]
-    expect words_taken(tab, "li").map(row => row.replace(" struck off on day 12", "")) == before
-    expect words_taken(tab, "p").join("").contains("What is struck off cannot be borrowed again")
+    expect read_list(tab, "li").map(row => row.replace(" struck off on day 12", "")) == before
+    expect read_list(tab, "p").join("").contains("What is struck off cannot be borrowed again")
     tab.reload()
   }
 }
 
 test "a wronged voice has nothing struck off" {
-  expect words_taken(open_after("wwdW"), "li") == words_taken(open_after("wwd"), "li")
+  expect read_list(open_after("wwdW"), "li") == read_list(open_after("wwd"), "li")
 }
 
 test "following its owner restores a phrase at once, and following the caught voice doesn't" {
   tab = open_after("wwdwD")
-  expect words_taken(tab, ".struck") == [
+  expect read_list(tab, ".struck") == [
     "My great chick 1 time First from Reed, day 4 struck off on day 17",
     "Brave is only love with its feathers up. 1 time First from Reed, day 8 struck off on day 17",
   ]
   if each(true, false) {
     tab.click(css("#choose-wait"))
-    expect words_taken(tab, ".struck q") == ["Brave is only love with its feathers up."]
+    expect read_list(tab, ".struck q") == ["Brave is only love with its feathers up."]
   } else {
     tab.click(css("#choose-dare"))
-    expect words_taken(tab, ".struck") == [
+    expect read_list(tab, ".struck") == [
       "My great chick 2 times First from Reed, day 4 struck off on day 17",
       "Brave is only love with its feathers up. 2 times First from Reed, day 8 struck off on day 17",
     ]

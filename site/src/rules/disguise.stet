@@ -1,6 +1,6 @@
 // How the voice that's losing learns to sound like the other.
 import random { Rng }
-import ./doubt { is_struck, struck_on }
+import ./doubt { is_struck, past_strike_day }
 import ./suggestion { Suggestion, Turn, times_followed }
 import ./voices { Kind, Phrase, Voice }
 
@@ -105,7 +105,7 @@ fn borrow(own: Phrase, past: [Turn], edit dice: Rng) -> Phrase {
   loot = accepted_phrases(past).filter(
     phrase => phrase.kind == own.kind
       and phrase.owner != own.owner
-      and struck_on(phrase, past) is none
+      and past_strike_day(phrase, past) is none
   )
   if loot.is_empty() { own } else { loot[dice.below(loot.size)] }
 }

@@ -48,8 +48,9 @@ pub spec fn is_struck(phrase: Phrase, past: [Turn]) -> Bool {
   }
 }
 
-// The day of the phrase's latest catch, if it's still struck off.
-pub fn struck_on(phrase: Phrase, past: [Turn]) -> Int? {
+// The day of the phrase's latest catch, if it's still struck off. Only days that have been decided
+// count, so today's catch doesn't reword today's offer.
+pub fn past_strike_day(phrase: Phrase, past: [Turn]) -> Int? {
   claim (result is not none) == is_struck(phrase, past)
   claim if result is some(day) {
     0 <= day < past.size
@@ -68,5 +69,5 @@ pub fn is_restored_on(day: Int, phrase: Phrase, past: [Turn]) -> Bool {
   claim result == (was_struck and not is_struck(phrase, past[..day + 1]))
 
   vouches_for(past[day], phrase)
-    and (strikes(past[day], phrase) or struck_on(phrase, past[..day]) is not none)
+    and (strikes(past[day], phrase) or past_strike_day(phrase, past[..day]) is not none)
 }

@@ -4,7 +4,7 @@ import ./bookmark { Bookmark }
 import ./life { Life, replay }
 import ./answer { answer_on }
 import ./loan { loans }
-import ./words_taken { Origin, origin_of }
+import ./words_taken { FirstTaking, first_taking }
 import ./suggestion { Offer }
 
 fn lived(letters: Str, seed: u32 = 1) -> Life { bookmark_after(letters, seed: seed).life() }
@@ -13,7 +13,7 @@ fn offer_after(letters: Str) -> Offer { lived(letters).offer() else panic("the s
 
 test "a catch strikes off what was borrowed, and the loser takes something else" {
   turns = lived("wwdDw").turns
-  expect Phrase.all.filter(phrase => struck_on(phrase, turns) == 3) == [:great_chick]
+  expect Phrase.all.filter(phrase => past_strike_day(phrase, turns) == 3) == [:great_chick]
   expect offer_after("wwdw").dare.pet_name == :great_chick
   expect offer_after("wwdDw").dare.pet_name is :dear_heart | :little_one
 }
@@ -21,8 +21,8 @@ test "a catch strikes off what was borrowed, and the loser takes something else"
 test "following the owner restores a phrase on the day of its catch, but following the thief doesn't" {
   (pick, pet_name_struck) = each(("w", false), ("d", true))
   turns = lived("wwdwD{pick}").turns
-  expect (struck_on(:great_chick, turns) == 4) == pet_name_struck
-  expect struck_on(:feathers_up, turns) == 4
+  expect (past_strike_day(:great_chick, turns) == 4) == pet_name_struck
+  expect past_strike_day(:feathers_up, turns) == 4
 }
 
 test "a loser with nothing left to borrow keeps its own words" {
@@ -36,8 +36,7 @@ test "a doubt is answered by the true author, and traced before the day is decid
   expect answer_on(caught, 3) is some(answer)
     and answer.voice == :blood
     and answer.finding == :caught
-  expect loans(caught, 3, :dare).map(loan => (loan.phrase, loan.source))
-    == [(Phrase.great_chick, 1)]
+  expect loans(caught, 3, :dare).map(loan => (loan.phrase, loan.day)) == [(Phrase.great_chick, 1)]
   expect answer_on(lived("wwdW"), 3) is some(hurt)
     and hurt.voice == :reed
     and hurt.finding == :wronged
@@ -70,7 +69,7 @@ test "striking, restoring and tracing agree with a plain ledger" {
       for (stance, said) in [(Stance.dare, turn.offer.dare), (Stance.wait, turn.offer.wait)] {
         borrowed = said.phrases().filter(phrase => phrase.owner != said.author)
         expect not borrowed.any(phrase => struck.has(phrase))
-        expect loans(life, day, stance).map(loan => (loan.phrase, loan.source))
+        expect loans(life, day, stance).map(loan => (loan.phrase, loan.day))
           == borrowed.map(phrase => (phrase, sources[phrase]))
       }
 
@@ -96,7 +95,7 @@ test "striking, restoring and tracing agree with a plain ledger" {
       }
 
       for phrase in Phrase.all {
-        expect struck_on(phrase, life.turns[..day + 1]) == struck.get(phrase)
+        expect past_strike_day(phrase, life.turns[..day + 1]) == struck.get(phrase)
       }
     }
   }
@@ -105,35 +104,37 @@ test "striking, restoring and tracing agree with a plain ledger" {
   expect caught_again > 0 and own_words_left_struck > 0
 }
 
-test "a restoring moves a phrase's later loans, but not its origin" {
+test "a restoring moves a phrase's later loans, but not its first taking" {
   life = lived("wwdwDwww")
-  expect loans(life, 7, :dare).any(loan => loan.phrase == :great_chick and loan.source == 4)
-  expect origin_of(:great_chick, life, false) == Origin { day: 1, voice: :reed }
+  expect loans(life, 7, :dare).any(loan => loan.phrase == :great_chick and loan.day == 4)
+  expect first_taking(:great_chick, life, false) == FirstTaking { day: 1, voice: :reed }
 }
 
 // A phrase's line is written once, when it's first taken, and every later day has to agree with it.
-test "origins agree with a plain ledger, and name only the signed until the ending" {
+test "first takings agree with a plain ledger, and name only the signed until the ending" {
   set_time_limit(120s)
   var named_by_catch = 0, unnamed_despite_doubt = 0
   for seed in 0..300 {
     life = doubter(u32(seed))
-    var so_far = Life(u32(seed)), shown = Map<Phrase, Origin>()
+    var so_far = Life(u32(seed)), shown = Map<Phrase, FirstTaking>()
     for day, turn in life.turns {
       if turn.doubt is some(stance) { so_far.call_out(stance) }
       so_far.choose(turn.pick)
       for phrase in turn.offer.suggestion(turn.pick).phrases() {
         if shown.has(phrase) { continue }
         is_signed = day < 3 or turn.doubt == turn.pick
-        shown[phrase] = Origin { day, voice: if is_signed { phrase.owner } else { none } }
+        shown[phrase] = FirstTaking { day, voice: if is_signed { phrase.owner } else { none } }
         if turn.doubt == turn.pick { named_by_catch += 1 }
         if turn.doubt == turn.pick.opposite() { unnamed_despite_doubt += 1 }
       }
 
-      for phrase in Phrase.all { expect origin_of(phrase, so_far, false) == shown.get(phrase) }
+      for phrase in Phrase.all {
+        expect first_taking(phrase, so_far, false) == shown.get(phrase)
+      }
     }
 
-    for phrase, origin in shown {
-      expect origin_of(phrase, life, true) == Origin { ..origin, voice: phrase.owner }
+    for phrase, first in shown {
+      expect first_taking(phrase, life, true) == FirstTaking { ..first, voice: phrase.owner }
     }
   }
 

@@ -6,9 +6,9 @@ import ./scene { Stance }
 import ./suggestion { Turn }
 import ./voices { Phrase }
 
-// The latest day on which this phrase was restored, or else the first on which the reader accepted
-// a suggestion with it in.
-pub fn source_of(phrase: Phrase, past: [Turn]) -> Int? {
+// The day that a loan of this phrase is traced to: the latest on which it was restored, or else the
+// first on which the reader accepted a suggestion with it in.
+pub fn lent_on(phrase: Phrase, past: [Turn]) -> Int? {
   claim (result is none) == not was_accepted(phrase, past)
   claim if result is some(day) { 0 <= day < past.size and past[day].accepted().says(phrase) }
   claim if result is some(day) {
@@ -23,8 +23,8 @@ pub fn source_of(phrase: Phrase, past: [Turn]) -> Int? {
   past.find_where(turn => turn.accepted().says(phrase))
 }
 
-// A borrowed phrase, and the day that it was taken from.
-pub data Loan { key phrase: Phrase, source: Int }
+// A borrowed phrase, and the day that it's traced to.
+pub data Loan { key phrase: Phrase, day: Int }
 
 // What one of a day's suggestions had borrowed. The day may be the one that's still to be decided.
 pub fn loans(life: Life, day: Int, stance: Stance) -> List<Loan> {
@@ -37,14 +37,14 @@ pub fn loans(life: Life, day: Int, stance: Stance) -> List<Loan> {
   }
 
   claim result.size == made.phrases().count(phrase => phrase.owner != made.author)
-  claim every loan in result { source_of(loan.phrase, life.turns[..day]) == loan.source }
+  claim every loan in result { lent_on(loan.phrase, life.turns[..day]) == loan.day }
 
   said = life.said_on(day, stance)
   past = life.turns[..day]
   borrowed = said.phrases().filter(phrase => phrase.owner != said.author)
   borrowed.map(phrase => Loan {
     phrase,
-    source: source_of(phrase, past) else panic("a life borrows only what was accepted"),
+    day: lent_on(phrase, past) else panic("a life borrows only what was accepted"),
   })
 }
 
@@ -55,8 +55,8 @@ pub proof fn a_loan_leads_to_its_lender(life: Life, day: Int, stance: Stance, ph
   claim {
     said = life.said_on(day, stance)
     if said.says(phrase) and phrase.owner != said.author {
-      source_of(phrase, life.turns[..day]) is some(source)
-        and life.turns[source].accepted().author == said.author.rival()
+      lent_on(phrase, life.turns[..day]) is some(lent)
+        and life.turns[lent].accepted().author == said.author.rival()
     }
   }
 }

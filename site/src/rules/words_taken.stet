@@ -1,16 +1,16 @@
 // What "Words you took" lists: each phrase, when it was first taken, and whether it's struck off.
 import ./disguise { accepted_phrases, was_accepted }
-import ./doubt { is_struck, struck_on }
+import ./doubt { is_struck, past_strike_day }
 import ./life { Life }
 import ./scene { Stance }
 import ./suggestion { Turn }
 import ./voices { Phrase, Voice }
 
-pub data Persuader { key phrase: Phrase, times: Int }
+pub data TakenWord { key phrase: Phrase, times: Int }
 
 // Every phrase that the reader has accepted, with the most successful first. Ties are in the order
 // that they were heard, since the order of Phrase.all would give their owners away.
-pub fn persuaders(turns: [Turn]) -> List<Persuader> {
+pub fn words_taken(turns: [Turn]) -> List<TakenWord> {
   claim every phrase: Phrase {
     (any word in result { word.phrase == phrase }) == was_accepted(phrase, turns)
   }
@@ -47,7 +47,7 @@ pub fn persuaders(turns: [Turn]) -> List<Persuader> {
     counts.get_or_insert(phrase, 0) += 1
   }
 
-  as_heard = counts.map((phrase, times) => Persuader { phrase, times })
+  as_heard = counts.map((phrase, times) => TakenWord { phrase, times })
   prove every later in 0..as_heard.size {
     every earlier in 0..later {
       is_heard_first(as_heard[earlier].phrase, as_heard[later].phrase, heard)
@@ -83,56 +83,56 @@ spec fn is_heard_first(one: Phrase, other: Phrase, heard: [Phrase]) -> Bool {
 // "Words you took" promises that anything which it doesn't list can only come from its owner.
 pub proof fn unlisted_words_come_from_their_owner(life: Life, stance: Stance, phrase: Phrase) {
   claim if life.offer() is some(offer) and offer.suggestion(stance).says(phrase) {
-    is_listed = any word in persuaders(life.turns) { word.phrase == phrase }
+    is_listed = any word in words_taken(life.turns) { word.phrase == phrase }
     is_listed or offer.suggestion(stance).author == phrase.owner
   }
 }
 
 // The day on which the reader first took a phrase, and who said it, if they may know that yet.
-pub data Origin { day: Int, voice: Voice? }
+pub data FirstTaking { day: Int, voice: Voice? }
 
 // Naming the author of an unsigned suggestion would give it away, so that waits for the ending.
-pub fn origin_of(phrase: Phrase, life: Life, is_ending: Bool) -> Origin? {
+pub fn first_taking(phrase: Phrase, life: Life, is_ending: Bool) -> FirstTaking? {
   claim never panics
   claim (result is none) == not was_accepted(phrase, life.turns)
-  claim if result is some(origin) {
-    0 <= origin.day < life.turns.size
-      and life.turns[origin.day].accepted().says(phrase)
-      and not was_accepted(phrase, life.turns[..origin.day])
+  claim if result is some(taking) {
+    0 <= taking.day < life.turns.size
+      and life.turns[taking.day].accepted().says(phrase)
+      and not was_accepted(phrase, life.turns[..taking.day])
   }
 
   // A name is always true, and is never that of a voice which had only borrowed the phrase.
-  claim if result is some(origin) and origin.voice is some(voice) {
-    voice == life.turns[origin.day].accepted().author and voice == phrase.owner
+  claim if result is some(taking) and taking.voice is some(voice) {
+    voice == life.turns[taking.day].accepted().author and voice == phrase.owner
   }
 
   // This doesn't go by is_signed, so it would catch a slip there.
-  claim if result is some(origin) {
-    taken = life.turns[origin.day]
-    (origin.voice is not none) == (is_ending or origin.day < 3 or taken.doubt == taken.pick)
+  claim if result is some(taking) {
+    then = life.turns[taking.day]
+    (taking.voice is not none) == (is_ending or taking.day < 3 or then.doubt == then.pick)
   }
 
   day = try life.turns.find_where(turn => turn.accepted().says(phrase))
   turn = life.turns[day]
   is_named = is_ending or life.is_signed(day, turn.pick)
-  Origin { day, voice: if is_named { turn.accepted().author } else { none } }
+  FirstTaking { day, voice: if is_named { turn.accepted().author } else { none } }
 }
 
 // Nothing that the reader goes on to do changes a phrase's line, be it taking the phrase again,
 // striking it off or restoring it. So before the ending, no later doubt makes it give an author
 // away.
-pub proof fn an_origin_stays_put(earlier: Life, later: Life, phrase: Phrase) {
+pub proof fn a_first_taking_stays_put(earlier: Life, later: Life, phrase: Phrase) {
   require earlier.turns.size <= later.turns.size
     and later.turns[..earlier.turns.size] == earlier.turns
-  claim if origin_of(phrase, earlier, false) is some(origin) {
-    origin_of(phrase, later, false) == origin
-      and origin_of(phrase, later, true) == Origin { day: origin.day, voice: phrase.owner }
+  claim if first_taking(phrase, earlier, false) is some(taking) {
+    first_taking(phrase, later, false) == taking
+      and first_taking(phrase, later, true) == FirstTaking { day: taking.day, voice: phrase.owner }
   }
 }
 
-// The day of the catch for which "Words you took" marks a phrase as struck off. Today's counts at
-// once.
-pub fn caught_on(life: Life, phrase: Phrase) -> Int? {
+// The day of the catch for which the list marks a phrase as struck off. A catch is marked at once,
+// though its day is still to be decided.
+pub fn strike_day_including_today(phrase: Phrase, life: Life) -> Int? {
   spec is_caught_today = life.doubt is some(stance)
     and life.offer() is some(offer)
     and offer.suggestion(stance).says(phrase)
@@ -141,19 +141,19 @@ pub fn caught_on(life: Life, phrase: Phrase) -> Int? {
   claim if is_caught_today {
     result == life.turns.size
   } else {
-    result == struck_on(phrase, life.turns)
+    result == past_strike_day(phrase, life.turns)
   }
 
   today = life.turns.size
   if life.doubt is some(stance) and life.said_on(today, stance).borrows(phrase) { return today }
-  struck_on(phrase, life.turns)
+  past_strike_day(phrase, life.turns)
 }
 
 // The list also promises that a struck phrase can't be borrowed again. So if one is on offer, it
 // comes from its owner, unless this is the very suggestion that was caught with it.
 pub proof fn struck_words_come_from_their_owner(life: Life, stance: Stance, phrase: Phrase) {
   claim if life.offer() is some(offer) and offer.suggestion(stance).says(phrase) {
-    caught_on(life, phrase) is none
+    strike_day_including_today(phrase, life) is none
       or offer.suggestion(stance).author == phrase.owner
       or (life.doubt == stance and not is_struck(phrase, life.turns))
   }

@@ -4,7 +4,9 @@ import icons { Icon }
 import widgets/dialog
 import ../reading
 import ../rules/life { Life }
-import ../rules/words_taken { Origin, Persuader, caught_on, origin_of, persuaders }
+import ../rules/words_taken {
+  FirstTaking, TakenWord, first_taking, strike_day_including_today, words_taken,
+}
 import ../story/story { scenes }
 
 pub view Toolbar(life: Life, is_ending: Bool) {
@@ -53,7 +55,7 @@ view Progress(done: Int) {
 
 // It doesn't say who made an unsigned suggestion until the ending has.
 view WordsTaken(life: Life, is_ending: Bool, on.close) {
-  words = persuaders(life.turns)
+  words = words_taken(life.turns)
 
   <dialog.Sheet side={:left} class="over-plate" aria-labelledby="words-title" on.close={on.close()}>
     <div class="words-taken">
@@ -68,14 +70,19 @@ view WordsTaken(life: Life, is_ending: Bool, on.close) {
       } else {
         <p>
           "Either voice may have learned these. Anything that is not here can only come from its owner."
-          if words.any(word => caught_on(life, word.phrase) is not none) {
+          if words.any(word => strike_day_including_today(word.phrase, life) is not none) {
             " What is struck off cannot be borrowed again until you follow its owner saying it."
           }
         </p>
         <ul>
           for word in words {
-            origin = origin_of(word.phrase, life, is_ending) else panic("a listed phrase was taken")
-            <Word word={word} origin={origin} caught={caught_on(life, word.phrase)}/>
+            first =
+              first_taking(word.phrase, life, is_ending) else panic("a listed phrase was taken")
+            <Word
+              word={word}
+              first={first}
+              strike_day={strike_day_including_today(word.phrase, life)}
+            />
           }
         </ul>
       }
@@ -83,18 +90,18 @@ view WordsTaken(life: Life, is_ending: Bool, on.close) {
   </dialog.Sheet>
 }
 
-view Word(word: Persuader, origin: Origin, caught: Int?) {
-  <li class.struck={caught is not none}>
+view Word(word: TakenWord, first: FirstTaking, strike_day: Int?) {
+  <li class.struck={strike_day is not none}>
     <q>{word.phrase.text}</q> " " <small>{word.times.with_noun("time", "times")}</small> " "
     <small class="origin">
       "First from "
-      if origin.voice is some(voice) {
+      if first.voice is some(voice) {
         <b class="voice-{voice.name}">{voice.title}</b>
       } else {
         "an unnamed voice"
       }
-      ", day {scenes[origin.day].day}"
+      ", day {scenes[first.day].day}"
     </small>
-    if caught is some(day) { " " <small>"struck off on day {scenes[day].day}"</small> }
+    if strike_day is some(day) { " " <small>"struck off on day {scenes[day].day}"</small> }
   </li>
 }

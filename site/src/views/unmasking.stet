@@ -37,7 +37,7 @@ pub view Notes(said: Suggestion, loans: List<Loan>, has_links: Bool) {
     <p class="note sources">
       "Borrowed from {said.author.rival().title}: "
       for i, loan in loans {
-        day = scenes[loan.source].day
+        day = scenes[loan.day].day
         if i > 0 { ", " }
         "{loan.phrase.kind.noun} from "
         if has_links { <a href="#day-{day}">"day {day}"</a> } else { "day {day}" }
