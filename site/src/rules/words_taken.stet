@@ -34,10 +34,25 @@ pub fn words_taken(turns: [Turn]) -> List<TakenWord> {
   }
 
   heard = accepted_phrases(turns)
+  commonest_first(count_each(heard), heard)
+}
+
+// Each phrase once, with how often it was heard, in the order that they were first heard.
+fn count_each(heard: [Phrase]) -> List<TakenWord> {
+  claim every phrase: Phrase {
+    (any word in result { word.phrase == phrase }) == heard.has(phrase)
+  }
+
+  claim every word in result { word.times == heard.count(it => it == word.phrase) }
+  claim is_in_order_heard(result, heard)
+
   var counts = Map<Phrase, Int>()
   for done, phrase in heard {
+    // The map has just the phrases heard so far, each with its count so far.
     invariant every other: Phrase { counts.has(other) == heard[..done].has(other) }
     invariant every other, times in counts { times == heard[..done].count(it => it == other) }
+
+    // A new key goes at the end, so the keys stay in the order that they were first heard.
     invariant every later in 0..counts.size {
       every earlier in 0..later {
         is_heard_first(counts.keys()[earlier], counts.keys()[later], heard)
@@ -47,25 +62,42 @@ pub fn words_taken(turns: [Turn]) -> List<TakenWord> {
     counts.get_or_insert(phrase, 0) += 1
   }
 
-  as_heard = counts.map((phrase, times) => TakenWord { phrase, times })
-  prove every later in 0..as_heard.size {
+  counts.map((phrase, times) => TakenWord { phrase, times })
+}
+
+// The same words, sorted by their counts. Those that tie stay in the order that they were heard.
+fn commonest_first(words: [TakenWord], heard: [Phrase]) -> List<TakenWord> {
+  proved require is_in_order_heard(words, heard)
+  claim is_permutation(result, words)
+  claim every later in 0..result.size {
     every earlier in 0..later {
-      is_heard_first(as_heard[earlier].phrase, as_heard[later].phrase, heard)
+      result[earlier].times >= result[later].times
+        and (result[earlier].times > result[later].times
+          or is_heard_first(result[earlier].phrase, result[later].phrase, heard))
     }
   }
 
-  spec unsorted = as_heard
-  ranked = as_heard.sorted_by(it => -it.times)
+  ranked = words.sorted_by(it => -it.times)
+
+  // The sort is stable, which the prover has to be told for each pair.
   prove every later in 0..ranked.size {
     every earlier in 0..later {
       ranked[earlier].times > ranked[later].times
         or is_heard_first(ranked[earlier].phrase, ranked[later].phrase, heard)
     }
   } by {
-    tied_items_kept_order(ranked, unsorted, earlier, later, (a, b) => -a.times < -b.times)
+    tied_items_kept_order(ranked, words, earlier, later, (a, b) => -a.times < -b.times)
   }
 
   ranked
+}
+
+spec fn is_in_order_heard(words: [TakenWord], heard: [Phrase]) -> Bool {
+  every later in 0..words.size {
+    every earlier in 0..later {
+      is_heard_first(words[earlier].phrase, words[later].phrase, heard)
+    }
+  }
 }
 
 spec fn words_in_order(turns: [Turn]) -> [Phrase] {
