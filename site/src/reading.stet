@@ -1,5 +1,6 @@
 // The page's one piece of state: the reader's bookmark, which the browser keeps.
 import storage
+import widgets/dialog
 import widgets/toasts
 import ./rules/bookmark { Bookmark, Step }
 import ./rules/saving { Request, grant }
@@ -33,9 +34,23 @@ pub fn follow(step: Step) {
   }
 }
 
+pub action start_over() {
+  skip if running
+
+  seen = @mark
+  is_sure = await dialog.confirm(
+    "Go back into the egg?",
+    detail: "This life will be forgotten. In the next, the voices may take different sides.",
+    accept: "Forget this life",
+    decline: "Keep it",
+    is_destructive: true,
+  )
+  if is_sure { forget(seen) }
+}
+
 // `seen` is the bookmark as it was when the reader was asked, since another tab may have changed it
 // while they made up their mind.
-pub fn forget(seen: Bookmark?) {
+fn forget(seen: Bookmark?) {
   save(seen, :forget)
   if @mark is not none {
     toasts.show("Another tab has moved on, so nothing was forgotten.")

@@ -1,5 +1,6 @@
 // The whole life again, with every suggestion tinted by its true author.
 import icons { Icon }
+import ../reading
 import ../rules/life { Life }
 import ../rules/answer { Answer, answer_on }
 import ../rules/loan { Loan, loans }
@@ -8,7 +9,6 @@ import ../rules/suggestion { Suggestion, Turn }
 import ../story/story { scenes }
 import ./clutch { Clutch }
 import ./name { Name }
-import ./toolbar
 import ./unmasking { MarkedWords, Notes, Reply }
 
 pub view Reprint(life: Life) {
@@ -28,7 +28,7 @@ pub view Reprint(life: Life) {
       }
     }
     <footer>
-      <button type="button" class="primary" on.click={toolbar.start_over()}>
+      <button type="button" class="primary" on.click={reading.start_over()}>
         <Icon name={icons.egg}/>"Hatch again"
       </button>
       <button type="button" on.click={Window.print()}>
