@@ -1,6 +1,6 @@
 // Asking "Who's there?", and what the day's page shows afterward.
 import test_tabs { BrowserTab, css, open_tab }
-import ./helpers { heading, open_after, play, saved, read_list }
+import ./helpers { heading, open_after, play, read_list, saved }
 
 with test_tabs
 

@@ -1,5 +1,5 @@
 import test_tabs { BrowserTab, css, wait }
-import ./helpers { heading, open_after, play, stances, turncoat, read_list }
+import ./helpers { heading, open_after, play, read_list, stances, turncoat }
 
 with test_tabs
 

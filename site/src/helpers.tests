@@ -1,8 +1,10 @@
-// Ways for the page tests to get about in the story.
+// Ways for the tests to get about in the story.
 import json
+import random
 import test_tabs { BrowserTab, css, open_tab }
 import ./rules/bookmark { Bookmark }
 import ./rules/doubt { Doubt }
+import ./rules/life { Life }
 import ./rules/scene { Stance }
 
 // Each letter is a day on which the reader dared or waited.
@@ -25,7 +27,21 @@ pub fn bookmark_after(letters: Str, seed: u32 = 1) -> Bookmark {
   mark
 }
 
-// That bookmark, as the browser would hold it.
+pub fn life_after(letters: Str) -> Life { bookmark_after(letters).life() }
+
+// The life of a reader who picks at random, and asks about a suggestion on one day in three.
+pub fn doubters_life(seed: u32) -> Life {
+  var dice = random.new(seed), mark = Bookmark { seed }
+  while mark.stage() is :choosing(_, _) {
+    if dice.below(3) == 0 { mark.follow(:doubt(Stance.all[dice.below(2)])) }
+    mark.follow(:choose(Stance.all[dice.below(2)]))
+    mark.follow(:go_on)
+  }
+
+  mark.life()
+}
+
+// The bookmark after those days, as the browser would hold it.
 pub fn saved(letters: Str, seed: u32 = 1) -> Text {
   json.encode(bookmark_after(letters, seed: seed))
 }

@@ -13,7 +13,7 @@ fn loyal_to(voice: Voice, seed: u32) -> Life {
 }
 
 // The bits of `choices` are the thirteen picks.
-fn lived(seed: u32, choices: u16) -> Life {
+fn life_from_bits(seed: u32, choices: u16) -> Life {
   replay(seed, List.filled_by(13, day => if (choices >> day) & 1 == 1 {
     Stance.dare
   } else {
@@ -26,7 +26,7 @@ test "a voice only ever says its own words, or ones that the reader took" (
   choices: u16,
 ) {
   var taken = Set<Text>()
-  for turn in lived(seed, choices).turns {
+  for turn in life_from_bits(seed, choices).turns {
     for said in [turn.offer.dare, turn.offer.wait] {
       for phrase in said.phrases() { expect phrase.owner == said.author or taken.has(phrase.text) }
     }
@@ -36,7 +36,7 @@ test "a voice only ever says its own words, or ones that the reader took" (
 }
 
 test "every reader meets a disguise, but never in the first three days" (seed: u32, choices: u16) {
-  turns = lived(seed, choices).turns
+  turns = life_from_bits(seed, choices).turns
   first = turns.find_where(turn => turn.offer.dare.is_disguised() or turn.offer.wait.is_disguised())
   expect first is some(3..=5)
 }
