@@ -1,5 +1,5 @@
 import test_tabs { BrowserTab, css, wait }
-import ./helpers { heading, open_after, play, read_list, stances, turncoat }
+import ./helpers { bookmark_after, heading, open_after, play, read_list, turncoat }
 
 with test_tabs
 
@@ -74,7 +74,7 @@ test "the reprint has every suggestion word for word, tinted by its author" {
   set_time_limit(180s)
   tab = open_after("")
   var heard = List<Text>(), tellings = List<Text>(), outcomes = List<Text>()
-  for stance in stances(turncoat) {
+  for stance in bookmark_after(turncoat).picks {
     tellings.append(tab.texts(css(".telling")))
     heard.append(tab.texts(css(".urging, .reasons")))
     tab.click(css("#choose-{stance.name}"))

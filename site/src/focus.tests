@@ -1,7 +1,7 @@
 // Where the focus is, which is all that a reader with a keyboard has to go by.
 import json
 import test_tabs { BrowserTab, css, open_tab }
-import ./helpers { stances, turncoat }
+import ./helpers { bookmark_after, turncoat }
 import ./rules/bookmark { Bookmark }
 
 with test_tabs
@@ -11,11 +11,11 @@ type Screen = cover | early_day | late_day | outcome | guessing | ending
 fn bookmark_at(screen: Screen) -> Bookmark? {
   match screen {
     :cover => none
-    :early_day => Bookmark { seed: 1, picks: stances("w") }
-    :late_day => Bookmark { seed: 1, picks: stances("wwdwwwwd") }
-    :outcome => Bookmark { seed: 1, picks: stances("wwdwwwwdw"), is_lingering: true }
-    :guessing => Bookmark { seed: 1, picks: stances(turncoat) }
-    :ending => Bookmark { seed: 1, picks: stances(turncoat), guess: :reed }
+    :early_day => bookmark_after("w")
+    :late_day => bookmark_after("wwdwwwwd")
+    :outcome => Bookmark { ..bookmark_after("wwdwwwwdw"), is_lingering: true }
+    :guessing => bookmark_after(turncoat)
+    :ending => Bookmark { ..bookmark_after(turncoat), guess: :reed }
   }
 }
 

@@ -7,20 +7,26 @@ import ./rules/doubt { Doubt }
 import ./rules/life { Life }
 import ./rules/scene { Stance }
 
-// Each letter is a day on which the reader dared or waited.
-pub fn stances(letters: Str) -> List<Stance> {
-  letters.bytes.map(letter => if letter == 'd' { Stance.dare } else { :wait })
+pub type Move = choose(Stance) | doubt(Stance)
+
+// Each small letter is a day on which the reader dared or waited. A capital is a doubt, so "Dw"
+// doubts the dare and then waits.
+pub fn moves(letters: Str) -> List<Move> {
+  letters.bytes.map(letter => match letter {
+    'd' => Move.choose(:dare)
+    'w' => :choose(:wait)
+    'D' => :doubt(:dare)
+    'W' => :doubt(:wait)
+    else => panic("a move is one of d, w, D and W")
+  })
 }
 
-// The bookmark after those days. A capital is a doubt, so "Dw" doubts the dare and then waits.
-pub fn bookmark_after(letters: Str, seed: u32 = 1) -> Bookmark {
-  var mark = Bookmark { seed }
-  for letter in letters.bytes {
-    stance = if letter is 'd' | 'D' { Stance.dare } else { :wait }
-    if letter is 'D' | 'W' {
-      mark.doubts.push(Doubt { day: mark.picks.size, stance })
-    } else {
-      mark.picks.push(stance)
+pub fn bookmark_after(letters: Str) -> Bookmark {
+  var mark = Bookmark { seed: 1 }
+  for move in moves(letters) {
+    match move {
+      :choose(stance) => mark.picks.push(stance)
+      :doubt(stance) => mark.doubts.push(Doubt { day: mark.picks.size, stance })
     }
   }
 
@@ -42,25 +48,23 @@ pub fn doubters_life(seed: u32) -> Life {
 }
 
 // The bookmark after those days, as the browser would hold it.
-pub fn saved(letters: Str, seed: u32 = 1) -> Text {
-  json.encode(bookmark_after(letters, seed: seed))
-}
+pub fn saved(letters: Str) -> Text { json.encode(bookmark_after(letters)) }
 
-pub fn open_after(letters: Str, seed: u32 = 1) -> BrowserTab {
+pub fn open_after(letters: Str) -> BrowserTab {
   tab = open_tab("/")
-  tab.store(:unsent, "bookmark", saved(letters, seed: seed))
+  tab.store(:unsent, "bookmark", saved(letters))
   tab.reload()
   tab
 }
 
 pub fn play(tab: BrowserTab, letters: Str) {
-  for letter in letters.bytes {
-    stance = if letter is 'd' | 'D' { Stance.dare } else { :wait }
-    if letter is 'D' | 'W' {
-      tab.click(css("#doubt-{stance.name}"))
-    } else {
-      tab.click(css("#choose-{stance.name}"))
-      tab.click("Go on")
+  for move in moves(letters) {
+    match move {
+      :choose(stance) => {
+        tab.click(css("#choose-{stance.name}"))
+        tab.click("Go on")
+      }
+      :doubt(stance) => tab.click(css("#doubt-{stance.name}"))
     }
   }
 }

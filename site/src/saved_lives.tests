@@ -7,18 +7,32 @@
 import fnv
 import json
 import test_tabs { css, open_tab }
-import ./helpers { heading, open_after, play }
+import ./helpers { heading, moves, open_after, play }
+import ./rules/answer { answer_on }
 import ./rules/bookmark { Bookmark }
 import ./rules/life { Life }
-import ./rules/answer { answer_on }
+import ./rules/scene { Stance }
 import ./rules/suggestion { Suggestion }
 
+table spelling(stance: Stance) -> Str {
+  :dare => `"dare"`
+  :wait => `"wait"`
+}
+
 // The bookmark is spelled out as browsers hold it, so that it can't gain a field when Bookmark
-// does.
+// does. A life with no doubts is spelled as it was before there were any.
 fn reopen(seed: u32, letters: Str) -> Life {
-  picks = letters.bytes.map(letter => if letter == 'd' { `"dare"` } else { `"wait"` }).join(",")
-  saved = "\{\"seed\":{seed},\"picks\":[{picks}],\"is_lingering\":false,\"guess\":null}"
-  json.decode<Bookmark>(saved).life()
+  var picks = List<Text>(), doubts = List<Text>()
+  for move in moves(letters) {
+    match move {
+      :choose(stance) => picks.push(spelling(stance))
+      :doubt(stance) => doubts.push("\{\"day\":{picks.size},\"stance\":{spelling(stance)}}")
+    }
+  }
+
+  var fields = "\"seed\":{seed},\"picks\":[{picks.join(",")}],\"is_lingering\":false,\"guess\":null"
+  if not doubts.is_empty() { fields.add(",\"doubts\":[{doubts.join(",")}]") }
+  json.decode<Bookmark>("\{{fields}}").life()
 }
 
 fn wording(said: Suggestion) -> Text {
@@ -111,22 +125,6 @@ test "a life that was saved before there were doubts has three, and reads as it 
   expect tab.texts(css(".tally dd")).last() == "none used"
 }
 
-// This one is spelled out too. A capital is a doubt, so "Dw" doubts the dare and then waits.
-fn reopen_with_doubts(seed: u32, letters: Str) -> Life {
-  var picks = List<Text>(), doubts = List<Text>()
-  for letter in letters.bytes {
-    stance = if letter is 'd' | 'D' { `"dare"` } else { `"wait"` }
-    if letter is 'D' | 'W' {
-      doubts.push("\{\"day\":{picks.size},\"stance\":{stance}}")
-    } else {
-      picks.push(stance)
-    }
-  }
-
-  rest = "\"is_lingering\":false,\"guess\":null,\"doubts\":[{doubts.join(",")}]"
-  json.decode<Bookmark>("\{\"seed\":{seed},\"picks\":[{picks.join(",")}],{rest}}").life()
-}
-
 // What each doubt found. It leaves out the answers' wording, which may be edited.
 fn findings(life: Life) -> List<Text> {
   var found = List<Text>()
@@ -140,7 +138,7 @@ fn findings(life: Life) -> List<Text> {
 }
 
 test "saved lives would change if this one's doubts had other results" {
-  life = reopen_with_doubts(1, "wwdwDwWwwwDwdwww")
+  life = reopen(1, "wwdwDwWwwwDwdwww")
   expect findings(life) == ["4: blood caught", "5: blood caught", "8: reed wronged"]
   offered = life.turns[5..9].flat_map(turn => [turn.offer.dare, turn.offer.wait])
   expect offered.filter(said => said.is_disguised()).map(wording) == [
@@ -171,7 +169,7 @@ test "saved lives with doubts would change if their fingerprint did" {
       "{doubt}{if (seed >> day) & 1 == 1 { "d" } else { "w" }}"
     })
 
-    life = reopen_with_doubts(seed, letters.join(""))
+    life = reopen(seed, letters.join(""))
     fingerprint = fnv.hash_64((record(life) + findings(life)).join("\n"), earlier: fingerprint)
   }
 
