@@ -1,5 +1,5 @@
 import test_tabs { css, open_tab }
-import ./helpers { heading, open_after, play, saved }
+import ./helpers { heading, open_after, open_saved, play, saved }
 import ./rules/scene { Stance }
 import ./story/story { scenes }
 
@@ -67,9 +67,7 @@ test "a reload changes neither the wording nor the place" {
 }
 
 test "a life that an earlier version saved carries on, and stays gone once it's forgotten" {
-  tab = open_tab("/")
-  tab.store(:local, "bookmark", saved("dw"))
-  tab.reload()
+  tab = open_saved(saved("dw"), area: :local)
   expect heading(tab) == "The crow"
   if each(false, true) {
     play(tab, "w")
@@ -109,9 +107,7 @@ test "a tab that's still at the cover can't hatch over another's life" {
 }
 
 test "a damaged bookmark opens at the cover, and the story can be read" {
-  tab = open_tab("/")
-  tab.store(:unsent, "bookmark", `{"seed":-1,"picks":["fly"]}`)
-  tab.reload()
+  tab = open_saved(`{"seed":-1,"picks":["fly"]}`)
   tab.click("Hatch")
   expect heading(tab) == "The other egg"
 }

@@ -1,4 +1,4 @@
-import test_tabs { BrowserTab, css, wait }
+import test_tabs { css, wait }
 import ./helpers { bookmark_after, heading, open_after, play, read_list, turncoat }
 
 with test_tabs
@@ -144,14 +144,8 @@ test "a day in the chart leads to its place in the reprint" {
   expect tab.bounding_box(css("#day-37")).y.abs() < 100.0
 }
 
-fn open_ending(letters: Str) -> BrowserTab {
-  tab = open_after(letters)
-  tab.click("Mostly Reed")
-  tab
-}
-
 test "a disguise that I'm left with by a wrong doubt has worked" {
-  tab = open_ending("wwdWdwddwddwdw")
+  tab = open_after("wwdWdwddwddwdw", guess: :reed)
   expect tab.texts(css(".tally dd")) == ["1", "12", "1 of 10", "0 of 1"]
   expect tab.texts(css(".finding")) == ["Wronged"]
   expect tab.texts(css("#day-12 .voice-reed:not(.followed) .finding")) == ["Wronged"]
@@ -160,7 +154,7 @@ test "a disguise that I'm left with by a wrong doubt has worked" {
 }
 
 test "a caught disguise hasn't worked, even if I follow it" {
-  tab = open_ending("wwdwDdddwddwdw")
+  tab = open_after("wwdwDdddwddwdw", guess: :reed)
   expect tab.texts(css(".tally dd")) == ["1", "12", "0 of 10", "1 of 1"]
 }
 
@@ -182,7 +176,7 @@ test "the chart and the reprint mark each catch, and the reprint has the answer 
   set_time_limit(120s)
   given =
     ["wwdD", "wwdDwD", "wwdDwDwW"].flat_map(letters => open_after(letters).texts(css("#answer q")))
-  tab = open_ending("wwdDwDwWddwddwdw")
+  tab = open_after("wwdDwDwWddwddwdw", guess: :reed)
   expect tab.texts(css(".tally dd")) == ["0", "13", "0 of 10", "3 of 3"]
   expect tab.texts(css(".clutch a:has(.doubt-mark.caught) text")) == ["12", "17", "22"]
   expect tab.attribute(css(`.clutch [href="#day-22"]`), "aria-label")
@@ -193,7 +187,7 @@ test "the chart and the reprint mark each catch, and the reprint has the answer 
 }
 
 test "the chart tells a catch from a wrong by its shape, and explains both" {
-  tab = open_ending("wwdDwWddwddwdww")
+  tab = open_after("wwdDwWddwddwdww", guess: :reed)
   expect tab.texts(css(".tally dd")).last() == "1 of 2"
   caught = tab.attribute(css(`[href="#day-12"] .doubt-mark path`), "d")
   wronged = tab.attribute(css(`[href="#day-17"] .doubt-mark path`), "d")
@@ -204,7 +198,7 @@ test "the chart tells a catch from a wrong by its shape, and explains both" {
 }
 
 test "a loan is traced to its phrase's restoring, but only if that came first" {
-  tab = open_ending("wwdwDwwwwwwwww")
+  tab = open_after("wwdwDwwwwwwwww", guess: :reed)
   expect tab.texts(css("#day-17 .sources"))
     == ["Borrowed from Reed: a pet name from day 4, a reason from day 8."]
   expect tab.has_text(css("#day-37 .slip.voice-blood"), "The sky never gave anyone permission.")

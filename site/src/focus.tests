@@ -1,29 +1,20 @@
 // Where the focus is, which is all that a reader with a keyboard has to go by.
-import json
-import test_tabs { BrowserTab, css, open_tab }
-import ./helpers { bookmark_after, turncoat }
-import ./rules/bookmark { Bookmark }
+import test_tabs { css }
+import ./helpers { open_after, open_saved, saved, turncoat }
 
 with test_tabs
 
 type Screen = cover | early_day | late_day | outcome | guessing | ending
 
-fn bookmark_at(screen: Screen) -> Bookmark? {
+fn saved_at(screen: Screen) -> Text {
   match screen {
-    :cover => none
-    :early_day => bookmark_after("w")
-    :late_day => bookmark_after("wwdwwwwd")
-    :outcome => Bookmark { ..bookmark_after("wwdwwwwdw"), is_lingering: true }
-    :guessing => bookmark_after(turncoat)
-    :ending => Bookmark { ..bookmark_after(turncoat), guess: :reed }
+    :cover => "null"
+    :early_day => saved("w")
+    :late_day => saved("wwdwwwwd")
+    :outcome => saved("wwdwwwwdw", is_lingering: true)
+    :guessing => saved(turncoat)
+    :ending => saved(turncoat, guess: :reed)
   }
-}
-
-fn open_at(screen: Screen) -> BrowserTab {
-  tab = open_tab("/")
-  tab.store(:unsent, "bookmark", json.encode(bookmark_at(screen)))
-  tab.reload()
-  tab
 }
 
 // The last button on each screen, or the link that's in its place.
@@ -35,8 +26,8 @@ table last_control(screen: Screen) -> Str {
 
 // The tab is at `shown`, and hasn't heard that what's saved is `latest`.
 fn expect_focus_after_press(shown: Screen, latest: Screen, is_number: Bool) {
-  tab = open_at(shown)
-  tab.store(:unsent, "bookmark", json.encode(bookmark_at(latest)), is_heard: false)
+  tab = open_saved(saved_at(shown))
+  tab.store(:unsent, "bookmark", saved_at(latest), is_heard: false)
   before = tab.screen()
   control = css(last_control(shown))
   tab.press_in(control, if is_number { "1" } else { "enter" })
@@ -69,7 +60,7 @@ test "so does a number at the ending" {
 }
 
 test "going back to the toolbar in a narrow window brings it out from under the picture" {
-  tab = open_at(:late_day)
+  tab = open_after("wwdwwwwd")
   tab.resize(360, 640)
   for _ in 0..4 { tab.press("tab") }
   for _ in 0..3 { tab.press("shift+tab") }
@@ -79,7 +70,7 @@ test "going back to the toolbar in a narrow window brings it out from under the 
 
 test "the answer to a doubt takes the focus, and is in plain sight" {
   set_time_limit(120s)
-  tab = open_at(:late_day)
+  tab = open_after("wwdwwwwd")
   (width, height) = each((320, 640), (700, 360))
   tab.resize(width, height)
   tab.press_in(css(each("#doubt-dare", "#doubt-wait")), "enter")
@@ -90,7 +81,7 @@ test "the answer to a doubt takes the focus, and is in plain sight" {
 
 test "whatever Tab or Shift+Tab reaches is in plain sight, in a window of any shape" {
   set_time_limit(120s)
-  tab = open_at(each(Screen.all))
+  tab = open_saved(saved_at(each(Screen.all)))
 
   // The picture is above the text in the first three, and stays there in all but the first.
   (width, height) = each((320, 480), (320, 640), (640, 700), (700, 360))

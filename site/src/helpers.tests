@@ -1,11 +1,12 @@
 // Ways for the tests to get about in the story.
 import json
 import random
-import test_tabs { BrowserTab, css, open_tab }
+import test_tabs { BrowserTab, TabStorageArea, css, open_tab }
 import ./rules/bookmark { Bookmark }
 import ./rules/doubt { Doubt }
 import ./rules/life { Life }
 import ./rules/scene { Stance }
+import ./rules/voices { Voice }
 
 pub type Move = choose(Stance) | doubt(Stance)
 
@@ -47,12 +48,19 @@ pub fn doubters_life(seed: u32) -> Life {
   mark.life()
 }
 
-// The bookmark after those days, as the browser would hold it.
-pub fn saved(letters: Str) -> Text { json.encode(bookmark_after(letters)) }
+// The bookmark after those moves, as the browser would hold it. A reader who's lingering is at the
+// last outcome, and one who has guessed is at the ending.
+pub fn saved(letters: Str, is_lingering: Bool = false, guess: Voice? = none) -> Text {
+  json.encode(Bookmark { ..bookmark_after(letters), is_lingering, guess })
+}
 
-pub fn open_after(letters: Str) -> BrowserTab {
+pub fn open_after(letters: Str, is_lingering: Bool = false, guess: Voice? = none) -> BrowserTab {
+  open_saved(saved(letters, is_lingering: is_lingering, guess: guess))
+}
+
+pub fn open_saved(bookmark: Str, area: TabStorageArea = :unsent) -> BrowserTab {
   tab = open_tab("/")
-  tab.store(:unsent, "bookmark", saved(letters))
+  tab.store(area, "bookmark", bookmark)
   tab.reload()
   tab
 }

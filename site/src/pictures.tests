@@ -4,15 +4,8 @@ import ./helpers { open_after, play }
 
 with test_tabs
 
-// The page that shows what came of the last of these days.
-fn open_outcome(letters: Str) -> BrowserTab {
-  tab = open_after(letters[..letters.size - 1])
-  tab.press(if letters.ends_with("d") { "1" } else { "2" })
-  tab
-}
-
 test "no bird of the mob covers my head or my beak as I fly through them" {
-  tab = open_outcome("wwwwwwwd")
+  tab = open_after("wwwwwwwd", is_lingering: true)
   tab.set_reduced_motion(true)
   mob = tab.bounding_boxes(css(".stage .warbler"))
   expect mob.size == 6
@@ -22,7 +15,7 @@ test "no bird of the mob covers my head or my beak as I fly through them" {
 }
 
 test "told to hold tight on day 22, I end the day with my feet on the reed" {
-  tab = open_outcome("wwwwww")
+  tab = open_after("wwwwww", is_lingering: true)
   expect tab.texts(css(".slip strong")) == ["hold tight and beat your wings where you are"]
   expect tab.has_text(css("#outcome"), "still gripping the reed")
   expect tab.count(css(".cuckoo .beating")) == 2
@@ -84,7 +77,12 @@ fn expect_whole(tab: BrowserTab, parts: Str, count: Int, windows: [(Int, Int)]) 
 
 test "Pip is whole in the willow on large upright screens, as she is on the others" {
   set_time_limit(120s)
-  tab = if each(false, true) { open_outcome(each("wwwwwd", "wwwwww")) } else { open_after("wwwww") }
+  tab = if each(false, true) {
+    open_after(each("wwwwwd", "wwwwww"), is_lingering: true)
+  } else {
+    open_after("wwwww")
+  }
+
   expect_whole(tab, ".pip", 1, [(912, 1368), (1024, 1366), (1080, 1800), (1280, 1600)])
   expect_whole(tab, ".pip", 1, [(1280, 800), (375, 667), (844, 390)])
 }
@@ -92,7 +90,7 @@ test "Pip is whole in the willow on large upright screens, as she is on the othe
 test "my mother, the crow and the snail are in the picture on a tablet and on half a monitor" {
   set_time_limit(120s)
   windows = [(768, 1024), (960, 1000)]
-  tab = open_outcome("www")
+  tab = open_after("www", is_lingering: true)
   expect_whole(tab, ".mother, .crow .iris", 2, windows)
   tab.click("Go on")
   expect_whole(tab, ".snail", 1, windows)
@@ -105,13 +103,13 @@ test "the cover's words are whole on a large upright screen" {
 
 test "so is my head, as I fly off on days 52 and 88" {
   set_time_limit(120s)
-  tab = open_outcome(each("wwwwwwwwwd", "wwwwwwwwwwwwd", "wwwwwwwwwwwww"))
+  tab = open_after(each("wwwwwwwwwd", "wwwwwwwwwwwwd", "wwwwwwwwwwwww"), is_lingering: true)
   expect_whole(tab, ".cuckoo:not(.far-off *) :is(circle.back, .beak)", 2, [(912, 1368)])
 }
 
 // How long the one parent in an outcome's picture is, from head to tail.
 fn parents_length(letters: Str) -> F64 {
-  open_outcome(letters).bounding_box(css(".warbler:not(.pip) .back")).width
+  open_after(letters, is_lingering: true).bounding_box(css(".warbler:not(.pip) .back")).width
 }
 
 test "if I lay flat on day 8, my mother is short of a tail on days 29, 37 and 52" {
@@ -129,7 +127,7 @@ test "my father keeps his on days 17, 22 and 44" {
 test "told to spread my wings on day 12, I sleep with them over the nest, and over Pip if I kept her" {
   set_time_limit(120s)
   (letters, pips) = each(("wwww", 1), ("dwww", 0))
-  tab = open_outcome(letters)
+  tab = open_after(letters, is_lingering: true)
   expect tab.texts(css(".slip strong")) == ["spread your wings over the nest and sleep"]
   expect tab.count(css(".cuckoo .eyelid")) == 1 and tab.count(css(".pip")) == pips
   nest = tab.bounding_box(css(".nest-wall"))
@@ -140,7 +138,7 @@ test "told to spread my wings on day 12, I sleep with them over the nest, and ov
 }
 
 test "my mother brings a moth on day 37, and still a grub on day 52" {
-  tab = open_outcome("wwwwwwww")
+  tab = open_after("wwwwwwww", is_lingering: true)
   expect tab.has_text(css("#outcome"), "puts a moth in your mouth")
   expect tab.count(css(".mother .moth .wings")) == 1 and tab.count(css(".grub")) == 0
   tab.click("Go on")

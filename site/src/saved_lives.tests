@@ -6,8 +6,8 @@
 // only, by a new field in Bookmark that the bookmarks below don't have.
 import fnv
 import json
-import test_tabs { css, open_tab }
-import ./helpers { heading, moves, open_after, play }
+import test_tabs { css }
+import ./helpers { heading, moves, open_after, open_saved, play }
 import ./rules/answer { answer_on }
 import ./rules/bookmark { Bookmark }
 import ./rules/life { Life }
@@ -106,13 +106,7 @@ test "saved lives would change if the page gave days 4 and 8 other refrains" wit
 test "a life that was saved before there were doubts has three, and reads as it did"
     with test_tabs {
   set_time_limit(120s)
-  tab = open_tab("/")
-  tab.store(
-    :unsent,
-    "bookmark",
-    `{"seed":1,"picks":["dare","dare","wait"],"is_lingering":false,"guess":null}`,
-  )
-  tab.reload()
+  tab = open_saved(`{"seed":1,"picks":["dare","dare","wait"],"is_lingering":false,"guess":null}`)
   expect heading(tab) == "Three days of rain"
   for day in 3..13 {
     expect tab.texts(css(".doubts-left")) == ["3 doubts left"]

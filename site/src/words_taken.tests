@@ -1,6 +1,6 @@
 // What the dialog "Words you took" shows. rules/words_taken.tests tries its rules on many lives.
-import test_tabs { BrowserTab, css, open_tab }
-import ./helpers { heading, open_after, play, read_list, turncoat }
+import test_tabs { BrowserTab, css }
+import ./helpers { heading, open_after, open_saved, play, read_list, turncoat }
 
 with test_tabs
 
@@ -149,12 +149,10 @@ test "restoring a phrase leaves its line alone, though the reprint names the lat
 
 test "a life that was saved at its ending by an earlier version has every name" {
   set_time_limit(120s)
-  tab = open_tab("/")
   picks =
     `"wait","wait","dare","wait","wait","wait","wait","dare","wait","wait","dare","dare","dare"`
   saved = "\{\"seed\":1,\"picks\":[{picks}],\"is_lingering\":false,\"guess\":\"reed\"}"
-  tab.store(each(:unsent, :local), "bookmark", saved)
-  tab.reload()
+  tab = open_saved(saved, area: each(:unsent, :local))
   rows = read_list(tab, "li")
   expect rows.size == 15 and not rows.any(it => it.contains("unnamed"))
   expect rows[5] == "There, now. 4 times First from Reed, day 12"

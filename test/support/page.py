@@ -107,6 +107,12 @@ class Page:
         self.call("Page.navigate", url=self.address)
         self.wait_for(".toolbar" if bookmark else ".cover")
 
+    def reload(self):
+        # Leaving first makes sure that the toolbar which is waited for is the new page's.
+        self.call("Page.navigate", url=self.address + "egg.svg")
+        self.call("Page.navigate", url=self.address)
+        self.wait_for(".toolbar")
+
 
 class QuietFiles(http.server.SimpleHTTPRequestHandler):
     def log_message(self, *_):
