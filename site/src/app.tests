@@ -1,5 +1,5 @@
 import test_tabs { css, open_tab }
-import ./helpers { heading, open_after, open_saved, play, saved }
+import ./helpers { clues, heading, open_after, open_saved, play, saved }
 import ./rules/scene { Stance }
 import ./story/story { scenes }
 
@@ -43,13 +43,12 @@ test "the deed that's done is the one on the button, every day" {
 
 test "after three days nothing on the page names or tints an author" {
   tab = open_after("dd")
-  marks = css("main :is(.name, .tinted, .voice-blood, .voice-reed)")
-  expect tab.texts(css(".choice .name")) == ["Reed", "Blood"] and tab.count(marks) == 4
+  expect tab.texts(css(".choice .name")) == ["Reed", "Blood"] and clues(tab) == 4
   play(tab, "d")
   for _ in 3..13 {
-    expect tab.count(marks) == 0
+    expect clues(tab) == 0
     tab.click(css("#choose-dare"))
-    expect tab.count(marks) == 0
+    expect clues(tab) == 0
     tab.click("Go on")
   }
 }

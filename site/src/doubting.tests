@@ -1,19 +1,12 @@
 // Asking "Who's there?", and what the day's page shows afterward.
 import test_tabs { BrowserTab, css, open_tab }
-import ./helpers { heading, open_after, play, read_list, saved }
+import ./helpers { clues, heading, open_after, play, read_list, saved }
 
 with test_tabs
-
-const authors = "main :is(.name, .tinted, .voice-blood, .voice-reed, mark)"
 
 fn left(tab: BrowserTab) -> Text { tab.texts(css(".doubts-left")).join("|") }
 
 fn words(tab: BrowserTab) -> List<Text> { tab.texts(css(".urging, .reasons")) }
-
-// How many things in one suggestion name or tint a voice.
-fn clues(tab: BrowserTab, slip: Str) -> Int {
-  tab.count(css("{slip} :is(.name, .tinted, .voice-blood, .voice-reed, mark)"))
-}
 
 test "doubting begins on day 12, which alone explains it" {
   tab = open_after("")
@@ -42,15 +35,15 @@ test "a caught voice is signed, traced and shown up, and a reload changes none o
     expect tab.texts(css(".sources")) == ["Borrowed from Reed: a pet name from day 4."]
     expect tab.texts(css(".motive"))
       == ["The warblers were failing, and it wanted you able to do without them."]
-    expect clues(tab, "#choose-wait") == 0 and tab.count(css(".doubt")) == 0
+    expect clues(tab, within: "#choose-wait") == 0 and tab.count(css(".doubt")) == 0
     expect left(tab) == "2 doubts left" and tab.count(css(".choice:enabled")) == 2
     tab.reload()
   }
 
   tab.click(css("#choose-wait"))
-  expect tab.count(css(authors)) == 0
+  expect clues(tab) == 0
   tab.click("Go on")
-  expect tab.count(css(authors)) == 0 and tab.count(css(".doubt")) == 2
+  expect clues(tab) == 0 and tab.count(css(".doubt")) == 2
   expect words(tab)[0] is "Dear heart, climb out onto the reeds."
     | "Little one, climb out onto the reeds."
 }
@@ -85,11 +78,12 @@ test "a wronged voice withdraws its suggestion, and neither a click nor a key fo
   expect tab.texts(css("#choose-wait .tinted.voice-reed .name")) == ["Reed"]
   expect tab.texts(css("#choose-wait + #answer .finding")) == ["Wronged"]
   expect tab.has_text(css("#answer"), "withdrawn") and tab.is_disabled(css("#choose-wait"))
-  expect tab.count(css(".motive, .sources, mark, .doubt")) == 0 and clues(tab, "#choose-dare") == 0
+  expect tab.count(css(".motive, .sources, mark, .doubt")) == 0
+    and clues(tab, within: "#choose-dare") == 0
   tab.press("2")
   expect tab.stored(:unsent, "bookmark") == saved("wwdW") and tab.is_focused(css("#answer"))
   tab.press("1")
-  expect tab.has_text(css("#outcome"), "you hang by two toes") and tab.count(css(authors)) == 0
+  expect tab.has_text(css("#outcome"), "you hang by two toes") and clues(tab) == 0
 }
 
 test "three doubts get three different answers, and then there are no more" {

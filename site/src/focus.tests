@@ -49,12 +49,12 @@ test "a press moves the focus to what's new on the page, or else leaves it alone
   expect_focus_after_press(each(before_the_ending), each(before_the_ending), each(false, true))
 }
 
-test "so does a press in a tab that has missed the ending" {
+test "a press in a tab that has missed the ending moves the focus only to what's new" {
   set_time_limit(120s)
   expect_focus_after_press(each(before_the_ending), :ending, each(false, true))
 }
 
-test "so does a number at the ending" {
+test "a number pressed at the ending moves the focus only to what's new" {
   set_time_limit(120s)
   expect_focus_after_press(:ending, each(Screen.all), true)
 }

@@ -79,6 +79,11 @@ pub fn play(tab: BrowserTab, letters: Str) {
 
 pub fn heading(tab: BrowserTab) -> Text { tab.texts(css("h1")).join("|") }
 
+// How many things in this part of the page name or tint a voice, or mark what it borrowed.
+pub fn clues(tab: BrowserTab, within: Str = "main") -> Int {
+  tab.count(css("{within} :is(.name, .tinted, .voice-blood, .voice-reed, mark)"))
+}
+
 // Opens "Words you took", reads some part of it, and closes it.
 pub fn read_list(tab: BrowserTab, selector: Str) -> List<Text> {
   tab.click("Words you took")

@@ -101,7 +101,7 @@ test "the cover's words are whole on a large upright screen" {
   expect_whole(open_tab("/"), ".murmur text", 2, [(912, 1368)])
 }
 
-test "so is my head, as I fly off on days 52 and 88" {
+test "my head is whole on a large upright screen, as I fly off on days 52 and 88" {
   set_time_limit(120s)
   tab = open_after(each("wwwwwwwwwd", "wwwwwwwwwwwwd", "wwwwwwwwwwwww"), is_lingering: true)
   expect_whole(tab, ".cuckoo:not(.far-off *) :is(circle.back, .beak)", 2, [(912, 1368)])
@@ -118,7 +118,7 @@ test "if I lay flat on day 8, my mother is short of a tail on days 29, 37 and 52
   expect parents_length("www{since}") < 0.8 * parents_length("wwd{since}")
 }
 
-test "my father keeps his on days 17, 22 and 44" {
+test "whatever I did on day 8, my father keeps his tail on days 17, 22 and 44" {
   set_time_limit(120s)
   since = each("ww", "www", "wwwwww")
   expect parents_length("www{since}") == parents_length("wwd{since}")
