@@ -14,8 +14,8 @@ RIVAL = {"B": "R", "R": "B"}
 # In the first life Blood borrows and wins, and in the second Reed does.
 LIVES = [("wwdwwwwdwwddd", "B"), ("ddwddddwddwdw", "R")]
 
-# On day 12: the doubt, the suggestion that it's about, its author, and whether it had borrowed.
-DOUBTS = [("wwdD", "dare", "B", True), ("wwdW", "wait", "R", False), ("ddwW", "wait", "R", True), ("ddwD", "dare", "B", False)]
+# On day 12: the doubt, the doubted suggestion's author, and whether it had borrowed.
+DOUBTS = [("wwdD", "B", True), ("wwdW", "R", False), ("ddwW", "R", True), ("ddwD", "B", False)]
 
 # A canvas turns any kind of CSS color into red, green, blue and opacity.
 READ_COLORS = """(selector, property) => [...document.querySelectorAll(selector)].map(element => {
@@ -70,12 +70,12 @@ def check_colors(page, setting):
         page.open_after("w" * day)
         expect(".slip", "background-color", DARERS[day] + WAITERS[day])
         expect(".slip .name", "color", DARERS[day] + WAITERS[day])
-        page.click("#choose-wait", until="#outcome")
+        page.choose("w")
         expect(".slip", "background-color", WAITERS[day])
 
     # In "Words you took", only the name has a color, and only where there is one.
     page.open_after("dwww")
-    page.click(".toolbar > button", until="dialog[open]")
+    page.open_words_taken()
     names = "".join(name[0] for name in page.texts(".origin b"))
     assert sorted(names) == list("BBBBBBRRR") and count(".origin") > len(names), names
     expect(".origin b", "color", names)
@@ -85,19 +85,20 @@ def check_colors(page, setting):
         assert contrast(ink, paper) >= 4.5, f"In {setting}, small print in {ink} is too faint on {paper}."
 
     # Each voice is caught once and wronged once. The other suggestion is left as it was.
-    for letters, place, author, is_caught in DOUBTS:
+    for letters, author, is_caught in DOUBTS:
+        doubted = letters[-1].lower()
         page.open_after(letters)
-        expect(".slip", "background-color", author + "?" if place == "dare" else "?" + author)
+        expect(".slip", "background-color", author + "?" if doubted == "d" else "?" + author)
         expect(".slip .name, .finding", "color", author * 2)
         expect("mark", "color", RIVAL[author] * is_caught)
         if is_caught:
-            page.click(f"#choose-{place}", until="#outcome")
+            page.choose(doubted)
             expect(".slip", "background-color", author)
 
     for letters, family in LIVES:
         page.open_after(letters)
         expect(".guess", "background-color", "BR")
-        page.click(".guess", until="#reprint")
+        page.guess()
         expect("h1 em", "color", family)
         expect(".tally div:nth-child(-n + 2) dd", "color", "BR")
         expect(".clutch .name", "color", "BR")

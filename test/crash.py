@@ -8,9 +8,9 @@ with open_device() as start_browser:
     with start_browser() as page:
         page.wait_for(".cover")
         page.click(".onward", until=".choices")
-        for stance in ["wait", "wait", "dare", "wait", "dare"]:
-            page.click(f"#choose-{stance}", until="#outcome")
-            page.click("#outcome button", until=".choices")
+        for letter in "wwdwd":
+            page.choose(letter)
+            page.go_on()
         page.click("#doubt-wait", until="#answer")
         shown = page.texts(".passage")
 

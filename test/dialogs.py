@@ -3,26 +3,14 @@
 
 However long that list is, its last phrase and "Close" can be reached.
 """
-from support.page import open_page
+from support.page import CLOSE, open_page
+from support.sight import comes_into_sight, scrolls_sideways
 
 LARGE_WINDOWS = [(1280, 800), (1280, 1600), (1920, 1080), (3440, 1440)]
-WORDS_TAKEN, START_OVER = ".toolbar > button", "[aria-label='Start over']"
 
 # The second is the longest list that seed 1 can give.
 LONG_LISTS = [("wwdwwwwdwwddd", 15), ("dddwwdwdwwdwd", 24)]
 LAPTOP_AND_PHONES = [(1280, 800), (375, 667), (320, 480)]
-
-# Scrolling takes a moment, so this waits until nothing hides the element's top or bottom.
-COMES_INTO_SIGHT = """async selector => {
-  const element = document.querySelector(selector)
-  for (const deadline = Date.now() + 10000; Date.now() < deadline; await new Promise(requestAnimationFrame)) {
-    const { x, width, top, bottom } = element.getBoundingClientRect()
-    if ([top + 2, bottom - 2].every(y => element.contains(document.elementFromPoint(x + width / 2, y)))) return true
-  }
-  return false
-}"""
-
-FITS_ACROSS = "it => [...document.querySelectorAll(it)].every(e => e.scrollWidth <= e.clientWidth)"
 
 READ_STYLE = """(selector, property, pseudo) =>
   getComputedStyle(document.querySelector(selector), pseudo).getPropertyValue(property)"""
@@ -36,7 +24,7 @@ def style(page, selector, property, pseudo=None):
 
 def check_suggestions(page, letters):
     page.open_after(letters)
-    page.click(WORDS_TAKEN, until="dialog[open]")
+    page.open_words_taken()
     for width, height in LARGE_WINDOWS:
         page.resize(width, height)
         where = f"At {width} by {height}, after {letters!r},"
@@ -48,12 +36,12 @@ def check_suggestions(page, letters):
         assert veil == ["rgba(0, 0, 0, 0)", "none"], f"{where} the suggestions are veiled by {veil}."
 
 
-def check_paper(page, button):
+def check_paper(page, name, open_dialog):
     page.open_after("wwwwwwwww")
-    page.click(button, until="dialog[open]")
+    open_dialog()
     for property in ["background-color", "color"]:
         seen, wanted = style(page, "dialog", property), style(page, "body", property)
-        assert seen == wanted, f"The dialog of {button} has the {property} {seen}, not {wanted}."
+        assert seen == wanted, f"{name} has the {property} {seen}, not {wanted}."
 
 
 def press(page, key, code, text=""):
@@ -64,20 +52,20 @@ def press(page, key, code, text=""):
 def check_reach(page, letters, size, width, height, by_keys):
     where = f"At {width} by {height}, after {letters!r}, by {'keys' if by_keys else 'mouse'},"
     page.resize(width, height)
-    page.click(WORDS_TAKEN, until="dialog[open]")
+    page.open_words_taken()
     assert len(page.texts("dialog li")) == size
-    assert page.run(FITS_ACROSS, "dialog"), f"{where} the list is too wide."
-    assert page.run(COMES_INTO_SIGHT, "dialog li")
+    assert not scrolls_sideways(page, "dialog"), f"{where} the list is too wide."
+    assert comes_into_sight(page, "dialog li:first-child")
     if by_keys:
         press(page, "End", 35)
     else:
         page.call("Input.dispatchMouseEvent", type="mouseWheel", x=100, y=300, deltaX=0, deltaY=5000)
-    for selector in ["dialog li:last-child", "[aria-label=Close]"]:
-        assert page.run(COMES_INTO_SIGHT, selector), f"{where} {selector} is out of sight."
+    for selector in ["dialog li:last-child", CLOSE]:
+        assert comes_into_sight(page, selector), f"{where} {selector} is out of sight."
     if by_keys:
         press(page, "Enter", 13, text="\r")
     else:
-        [box] = page.run(READ_BOXES, "[aria-label=Close]")
+        [box] = page.run(READ_BOXES, CLOSE)
         middle = {"x": box["x"] + box["width"] / 2, "y": box["y"] + box["height"] / 2}
         for kind in ["mousePressed", "mouseReleased"]:
             page.call("Input.dispatchMouseEvent", type=kind, button="left", clickCount=1, **middle)
@@ -87,8 +75,8 @@ def check_reach(page, letters, size, width, height, by_keys):
 with open_page() as page:
     for scheme in ["light", "dark"]:
         page.emulate(scheme=scheme, motion="reduce")
-        for button in [WORDS_TAKEN, START_OVER]:
-            check_paper(page, button)
+        check_paper(page, "The list", page.open_words_taken)
+        check_paper(page, "The question about starting over", page.ask_to_start_over)
         for day in range(13):
             check_suggestions(page, "w" * day)
 
@@ -98,7 +86,7 @@ with open_page() as page:
 
     for letters, size in LONG_LISTS:
         page.open_after(letters)
-        page.click(".guess", until="#reprint")
+        page.guess()
         for width, height in LAPTOP_AND_PHONES:
             for by_keys in [True, False]:
                 check_reach(page, letters, size, width, height, by_keys)

@@ -70,7 +70,7 @@ def every_screen(page):
     for letters in ENDINGS:
         page.open_after(letters)
         yield f"the guess after {letters!r}"
-        page.click(".guess", until="#reprint")
+        page.guess()
         yield f"the ending of {letters!r}"
 
 

@@ -16,9 +16,9 @@ def screens_after(page, moves, seed):
     page.open_after(moves[:-1], seed)
     answer = tuple(page.texts(".choice .name, .finding"))
     screens = {"the doubt": markup(page, without=".option:has(#answer)")}
-    page.click("#choose-dare" if moves[-1] == "d" else "#choose-wait", until="#outcome")
+    page.choose(moves[-1])
     screens["the outcome"] = markup(page)
-    page.click("#outcome button", until=".choices")
+    page.go_on()
     screens["the next day"] = markup(page)
     return answer, screens
 

@@ -23,19 +23,19 @@ def live(page, letters, seed):
 
     def look(name):
         screens.append((name, markup(page)))
-        page.click(".toolbar > button", until="dialog[open]")
+        page.open_words_taken()
         screens.append((f"the words taken at {name}", markup(page, without=ROWS)))
         screens.extend((f"a word from choice {first_followed[phrase]}", row) for phrase, row in rows(page, ROWS))
-        page.click("[aria-label=Close]", until="body:not(:has(dialog))")
+        page.close_words_taken()
 
     page.open_after("", seed)
     for day, letter in enumerate(letters, 1):
         look(f"choice {day}")
-        page.click("#choose-dare" if letter == "d" else "#choose-wait", until="#outcome")
+        page.choose(letter)
         for phrase in PHRASE.findall(*page.texts(".slip")):
             first_followed.setdefault(phrase, day)
         look(f"outcome {day}")
-        page.click("#outcome button", until=".choices, .guesses")
+        page.go_on()
     look("the guess")
     return screens
 
@@ -48,10 +48,10 @@ with open_page() as page:
         for seed in SEEDS:
             for name, screen in live(page, letters, seed):
                 expect_alike(first.setdefault(name, screen), screen, f"With seed {seed} and {letters}, {name}")
-            page.click(".guess", until="#reprint")
+            page.guess()
             darers.append(page.texts(".slip:first-child .name"))
             endings.update(page.texts("h1"))
-            page.click(".toolbar > button", until="dialog[open]")
+            page.open_words_taken()
             origins.update(page.texts(".origin"))
 
         # This is what makes it a fair test: the secrets did differ, on every unsigned day.

@@ -4,11 +4,9 @@
 On every screen and in every dialog, nothing scrolls sideways, and no words, buttons or marks are cut
 off, leave their box or overlap.
 """
-from support.page import BOOKMARK_KEY, open_page
+from support.page import BOOKMARK_KEY, CLOSE, GO_ON, open_page
+from support.sight import is_in_sight, scrolls_sideways
 from support.story import ENDINGS
-
-WORDS_TAKEN, CLOSE = ".toolbar > button", "[aria-label=Close]"
-START_OVER, GO_ON = "[aria-label='Start over']", "#outcome button"
 
 # Each is a text size, a width and a height. The last three are the narrowest that have two columns.
 SETTINGS = [(percent, 375, 667) for percent in [100, 125, 150, 175, 200]]
@@ -59,15 +57,6 @@ FIND_FAULTS = """() => {
 }"""
 
 SCROLL_ALL = "y => document.querySelectorAll('html, dialog').forEach(it => it.scrollTo(0, y))"
-SCROLLS_SIDEWAYS = "it => { const e = document.querySelector(it); return e.scrollWidth > e.clientWidth }"
-
-# Whether each of these is what's seen at the middle of all four of its edges.
-IS_IN_SIGHT = """selector => [...document.querySelectorAll(selector)].map(element => {
-  const { left, right, top, bottom } = element.getBoundingClientRect()
-  const x = (left + right) / 2, y = (top + bottom) / 2
-  const edges = [[left + 1, y], [right - 1, y], [x, top + 1], [x, bottom - 1]]
-  return edges.every(point => element.contains(document.elementFromPoint(...point)))
-})"""
 
 
 def scroll_to(page, selector):
@@ -79,18 +68,18 @@ def check_day_29(page, percent):
     page.set_text_size(percent)
     page.open_after("wwdwDww")
     assert page.texts("h1") == ["The forbidden caterpillar"]
-    assert not page.run(SCROLLS_SIDEWAYS, "html"), f"At {percent}%, the page scrolls sideways."
-    assert page.run(IS_IN_SIGHT, ".toolbar > button") == [True] * 2, f"At {percent}%, a button is cut off."
-    assert page.run(IS_IN_SIGHT, ".progress span") == [True] * 13, f"At {percent}%, an egg is covered."
+    assert not scrolls_sideways(page, "html"), f"At {percent}%, the page scrolls sideways."
+    assert is_in_sight(page, ".toolbar button", count=2), f"At {percent}%, a button is cut off."
+    assert is_in_sight(page, ".progress span", count=13), f"At {percent}%, an egg is covered."
 
-    page.click(WORDS_TAKEN, until="dialog[open]")
-    assert not page.run(SCROLLS_SIDEWAYS, "dialog"), f"At {percent}%, the list scrolls sideways."
-    assert page.run(IS_IN_SIGHT, CLOSE) == [True], f"At {percent}%, Close is cut off at the list's start."
+    page.open_words_taken()
+    assert not scrolls_sideways(page, "dialog"), f"At {percent}%, the list scrolls sideways."
+    assert is_in_sight(page, CLOSE), f"At {percent}%, Close is cut off at the list's start."
     assert page.texts("li:first-child :is(q, q + small)") == ["Dear heart", "3 times"]
     scroll_to(page, "li:first-child")
-    assert page.run(IS_IN_SIGHT, "li:first-child q + small") == [True], f"At {percent}%, a count is cut off."
+    assert is_in_sight(page, "li:first-child q + small"), f"At {percent}%, a count is cut off."
     scroll_to(page, "li:last-child")
-    assert page.run(IS_IN_SIGHT, CLOSE) == [True], f"At {percent}%, Close is cut off at the list's end."
+    assert is_in_sight(page, CLOSE), f"At {percent}%, Close is cut off at the list's end."
 
 
 def every_screen(page):
@@ -110,17 +99,17 @@ def every_screen(page):
     for letters in ENDINGS + ["wwdDwWdwwdwwddDd"]:
         page.open_after(letters)
         yield f"the guess after {letters!r}"
-        page.click(".guess", until="#reprint")
+        page.guess()
         yield f"the ending of {letters!r}"
 
     # Between them, these lists have no phrase, struck phrases and the most phrases.
     for letters in ["", "wwdwDww", "dddwwdwdwwdwd"]:
         page.open_after(letters)
-        page.click(WORDS_TAKEN, until="dialog[open]")
+        page.open_words_taken()
         yield f"the words taken after {letters!r}"
 
     page.open_after("w")
-    page.click(START_OVER, until="dialog[open]")
+    page.ask_to_start_over()
     yield "the question about starting over"
     page.run("(key, text) => localStorage.setItem(key, text)", BOOKMARK_KEY, '{"seed": 2}')
     page.click("dialog .danger", until=".toasts > *")
@@ -136,11 +125,11 @@ def find_faults(page, screen):
     yield from page.run(FIND_FAULTS)
     if screen.startswith("the words taken"):
         page.run(SCROLL_ALL, 1e6)
-        if page.run(IS_IN_SIGHT, CLOSE) != [True]:
+        if not is_in_sight(page, CLOSE):
             yield "Close is cut off at the list's end"
     if screen == "the notice that it couldn't save":
         page.run("it => document.querySelector(it).scrollIntoView()", GO_ON)
-        if page.run(IS_IN_SIGHT, GO_ON) != [True]:
+        if not is_in_sight(page, GO_ON):
             yield "Go on can't be scrolled clear of it"
 
 

@@ -19,7 +19,7 @@ READ_CONTROLS = """() => [...document.querySelectorAll("button, .button")]
 
 with open_page() as page:
     page.open_after(ENDINGS[0])
-    page.click(".guess", until="#reprint")
+    page.guess()
     assert page.run(READ_CONTROLS) == CONTROLS and page.run(IS_DRAWN, ".toolbar")
 
     page.run("() => { window.requests = 0; window.print = () => { requests += 1 } }")

@@ -24,10 +24,10 @@ with open_page() as page:
     for letters, is_outcome in every_picture():
         if is_outcome:
             page.open_after(letters[:-1])
-            page.click("#choose-dare" if letters[-1] == "d" else "#choose-wait", until="#outcome")
+            page.choose(letters[-1])
             expect_same_when_reopened(page, f"the outcome of {letters!r}")
 
     for letters in LIVES:
         page.open_after(letters)
-        page.click(".guess", until="#reprint")
+        page.guess()
         expect_same_when_reopened(page, f"the ending of {letters!r}")

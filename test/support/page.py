@@ -16,6 +16,12 @@ TIME_LIMIT_SECONDS = 300
 # This is where Stet puts the slot "bookmark" of the area :unsent.
 BOOKMARK_KEY = "stet-account/:unsent/bookmark"
 
+CLOSE, GO_ON = "[aria-label=Close]", "#outcome button"
+
+
+def stance_of(letter):
+    return "dare" if letter in "dD" else "wait"
+
 
 class Page:
     """A tab, driven by the DevTools protocol over a pair of pipes."""
@@ -92,11 +98,10 @@ class Page:
         """Each letter is a day on which the reader dared or waited, but a capital is a doubt."""
         picks, doubts = [], []
         for letter in letters:
-            stance = "dare" if letter in "dD" else "wait"
             if letter.isupper():
-                doubts.append({"day": len(picks), "stance": stance})
+                doubts.append({"day": len(picks), "stance": stance_of(letter)})
             else:
-                picks.append(stance)
+                picks.append(stance_of(letter))
         self.open_at({"seed": seed, "picks": picks, "doubts": doubts, "is_lingering": is_lingering})
 
     def open_at(self, bookmark):
@@ -112,6 +117,24 @@ class Page:
         self.call("Page.navigate", url=self.address + "egg.svg")
         self.call("Page.navigate", url=self.address)
         self.wait_for(".toolbar")
+
+    def choose(self, letter):
+        self.click(f"#choose-{stance_of(letter)}", until="#outcome")
+
+    def go_on(self):
+        self.click(GO_ON, until=".choices, .guesses")
+
+    def guess(self):
+        self.click(".guess", until="#reprint")
+
+    def open_words_taken(self):
+        self.click(".toolbar > button", until="dialog[open]")
+
+    def close_words_taken(self):
+        self.click(CLOSE, until="body:not(:has(dialog))")
+
+    def ask_to_start_over(self):
+        self.click("[aria-label='Start over']", until="dialog[open]")
 
 
 class QuietFiles(http.server.SimpleHTTPRequestHandler):
