@@ -5,6 +5,7 @@ It reads the colors that the browser works out. Which voice is expected comes fr
 out below, and never from a class on the page.
 """
 from support.page import open_page
+from support.story import CUCKOOS_WITH_PIP, WARBLERS_WITHOUT_PIP
 
 # With seed 1, these are the voices that urge each day's dare and its wait.
 DARERS = "BBRBBRRBRRBRB"
@@ -12,7 +13,7 @@ WAITERS = "RRBRRBBRBBRBR"
 RIVAL = {"B": "R", "R": "B"}
 
 # In the first life Blood borrows and wins, and in the second Reed does.
-LIVES = [("wwdwwwwdwwddd", "B"), ("ddwddddwddwdw", "R")]
+LIVES = [(CUCKOOS_WITH_PIP, "B"), (WARBLERS_WITHOUT_PIP, "R")]
 
 # On day 12: the doubt, the doubted suggestion's author, and whether it had borrowed.
 DOUBTS = [("wwdD", "B", True), ("wwdW", "R", False), ("ddwW", "R", True), ("ddwD", "B", False)]

@@ -5,11 +5,12 @@ However long that list is, its last phrase and "Close" can be reached.
 """
 from support.page import CLOSE, open_page
 from support.sight import comes_into_sight, scrolls_sideways
+from support.story import CUCKOOS_WITH_PIP, MOST_WORDS
 
 LARGE_WINDOWS = [(1280, 800), (1280, 1600), (1920, 1080), (3440, 1440)]
 
-# The second is the longest list that seed 1 can give.
-LONG_LISTS = [("wwdwwwwdwwddd", 15), ("dddwwdwdwwdwd", 24)]
+# Each is a life, and how many phrases it took.
+LONG_LISTS = [(CUCKOOS_WITH_PIP, 15), (MOST_WORDS, 24)]
 LAPTOP_AND_PHONES = [(1280, 800), (375, 667), (320, 480)]
 
 READ_STYLE = """(selector, property, pseudo) =>

@@ -7,7 +7,7 @@ in the drawing's own units, so every picture can be tried against every window.
 import itertools
 
 from support.page import open_page
-from support.story import ENDINGS, every_picture
+from support.story import ENDINGS, every_picture, every_screen
 
 # A window has any of these for its width, and any for its height.
 SIDES = [320, 375, 390, 568, 640, 667, 768, 844, 912, 1024, 1280, 1368, 1800, 2160, 3840]
@@ -60,20 +60,6 @@ def holds(outer, inner):
     )
 
 
-def every_screen(page):
-    """Opens each picture in turn, and yields its name."""
-    page.open_at(None)
-    yield "the cover"
-    for letters, is_outcome in every_picture():
-        page.open_after(letters, is_lingering=is_outcome)
-        yield f"the {'outcome of' if is_outcome else 'day after'} {letters!r}"
-    for letters in ENDINGS:
-        page.open_after(letters)
-        yield f"the guess after {letters!r}"
-        page.guess()
-        yield f"the ending of {letters!r}"
-
-
 def every_frame(page):
     """Yields a name for each window, and the frame that it gives the picture that's open."""
     for percent in [200, 100]:
@@ -86,7 +72,8 @@ def every_frame(page):
 with open_page() as page:
     page.emulate(motion="reduce")
     page.resize(1280, 800)
-    subjects = [(screen, *it) for screen in every_screen(page) for it in page.run(FIND_SUBJECTS, SUBJECTS)]
+    screens = every_screen(page, every_picture(), ENDINGS)
+    subjects = [(screen, *it) for screen in screens for it in page.run(FIND_SUBJECTS, SUBJECTS)]
     assert {selector for _, selector, _ in subjects} == set(SUBJECTS), "Something is never drawn."
 
     # The ending always has a scroll bar, and the cover has one only where it's short of room.

@@ -6,7 +6,7 @@ off, leave their box or overlap.
 """
 from support.page import BOOKMARK_KEY, CLOSE, GO_ON, open_page
 from support.sight import is_in_sight, scrolls_sideways
-from support.story import ENDINGS
+from support.story import ENDINGS, FULL_OF_DOUBTS, MOST_WORDS, every_passage, every_screen
 
 # Each is a text size, a width and a height. The last three are the narrowest that have two columns.
 SETTINGS = [(percent, 375, 667) for percent in [100, 125, 150, 175, 200]]
@@ -82,67 +82,57 @@ def check_day_29(page, percent):
     assert is_in_sight(page, CLOSE), f"At {percent}%, Close is cut off at the list's end."
 
 
-def every_screen(page):
-    """Opens each in turn, and yields its name."""
-    page.open_at(None)
-    yield "the cover"
-    for day in range(13):
-        past = "wwd".ljust(day, "w")[:day]
-        for letters in [past] + [past + doubt for doubt in "DW" if day >= 3]:
-            page.open_after(letters)
-            yield f"the day after {letters!r}"
-        for letters in [past + "d", past + "w"]:
-            page.open_after(letters, is_lingering=True)
-            yield f"the outcome of {letters!r}"
+def misfits(page):
+    page.run(SCROLL_ALL, 0)
+    yield from page.run(FIND_FAULTS)
 
-    # The last has doubts of both kinds, which its chart marks next to both voices' names.
-    for letters in ENDINGS + ["wwdDwWdwwdwwddDd"]:
-        page.open_after(letters)
-        yield f"the guess after {letters!r}"
-        page.guess()
-        yield f"the ending of {letters!r}"
+
+def close_out_of_reach(page):
+    page.run(SCROLL_ALL, 1e6)
+    if not is_in_sight(page, CLOSE):
+        yield "Close is cut off at the list's end"
+
+
+def go_on_out_of_reach(page):
+    page.run("it => document.querySelector(it).scrollIntoView()", GO_ON)
+    if not is_in_sight(page, GO_ON):
+        yield "Go on can't be scrolled clear of it"
+
+
+def screens_to_measure(page):
+    """Opens each screen, dialog and notice in turn, and yields its name and the faults to look for."""
+    for screen in every_screen(page, every_passage(), ENDINGS + [FULL_OF_DOUBTS]):
+        yield screen, [misfits]
 
     # Between them, these lists have no phrase, struck phrases and the most phrases.
-    for letters in ["", "wwdwDww", "dddwwdwdwwdwd"]:
+    for letters in ["", "wwdwDww", MOST_WORDS]:
         page.open_after(letters)
         page.open_words_taken()
-        yield f"the words taken after {letters!r}"
+        yield f"the words taken after {letters!r}", [misfits, close_out_of_reach]
 
     page.open_after("w")
     page.ask_to_start_over()
-    yield "the question about starting over"
+    yield "the question about starting over", [misfits]
     page.run("(key, text) => localStorage.setItem(key, text)", BOOKMARK_KEY, '{"seed": 2}')
     page.click("dialog .danger", until=".toasts > *")
-    yield "the notice that another tab has moved on"
+    yield "the notice that another tab has moved on", [misfits]
     page.open_after("w")
     page.run("() => { Storage.prototype.setItem = () => { throw Error('It is full.') } }")
     page.click("#choose-wait", until="[role=alert]")
-    yield "the notice that it couldn't save"
-
-
-def find_faults(page, screen):
-    page.run(SCROLL_ALL, 0)
-    yield from page.run(FIND_FAULTS)
-    if screen.startswith("the words taken"):
-        page.run(SCROLL_ALL, 1e6)
-        if not is_in_sight(page, CLOSE):
-            yield "Close is cut off at the list's end"
-    if screen == "the notice that it couldn't save":
-        page.run("it => document.querySelector(it).scrollIntoView()", GO_ON)
-        if not is_in_sight(page, GO_ON):
-            yield "Go on can't be scrolled clear of it"
+    yield "the notice that it couldn't save", [misfits, go_on_out_of_reach]
 
 
 def check_every_screen(page, settings):
     faults = {}
-    for screen in every_screen(page):
+    for screen, finders in screens_to_measure(page):
         # The picture takes no part in the layout, and drawing it at each size is slow.
         page.run("() => document.querySelector('.stage').style.display = 'none'")
         for percent, width, height in settings:
             page.set_text_size(percent)
             page.resize(width, height)
-            for fault in find_faults(page, screen):
-                faults.setdefault(fault, f"At {percent}% in {width} by {height}, in {screen}, {fault}.")
+            for find in finders:
+                for fault in find(page):
+                    faults.setdefault(fault, f"At {percent}% in {width} by {height}, in {screen}, {fault}.")
     assert not faults, f"There are {len(faults)} faults:\n" + "\n".join(list(faults.values())[:40])
 
 

@@ -1,7 +1,7 @@
 #!/usr/bin/env python3
 """The reprint's last button asks the browser to print, and the paper has the life without the controls."""
 from support.page import open_page
-from support.story import DAYS, ENDINGS
+from support.story import CUCKOOS_WITH_PIP, DAYS
 
 PRINT = "#reprint footer button:last-child"
 PRINTED = [".stage", ".tally", ".clutch > svg", *(f"#day-{day}" for day in DAYS)]
@@ -18,7 +18,7 @@ READ_CONTROLS = """() => [...document.querySelectorAll("button, .button")]
   .map(control => control.ariaLabel ?? control.textContent.trim())"""
 
 with open_page() as page:
-    page.open_after(ENDINGS[0])
+    page.open_after(CUCKOOS_WITH_PIP)
     page.guess()
     assert page.run(READ_CONTROLS) == CONTROLS and page.run(IS_DRAWN, ".toolbar")
 

@@ -5,10 +5,7 @@ Most tests open the screen that they're about, so this lets them stand for the p
 """
 from support.markup import expect_alike
 from support.page import open_page
-from support.story import ENDINGS, every_picture
-
-# The last has doubts of both kinds.
-LIVES = ENDINGS + ["wwdDwWdwwdwwddDd"]
+from support.story import ENDINGS, FULL_OF_DOUBTS, every_picture
 
 READ_BOOK = "() => [...document.querySelectorAll('.spread, #reprint')].map(it => it.outerHTML).join()"
 
@@ -27,7 +24,7 @@ with open_page() as page:
             page.choose(letters[-1])
             expect_same_when_reopened(page, f"the outcome of {letters!r}")
 
-    for letters in LIVES:
+    for letters in ENDINGS + [FULL_OF_DOUBTS]:
         page.open_after(letters)
         page.guess()
         expect_same_when_reopened(page, f"the ending of {letters!r}")
