@@ -4,6 +4,7 @@
 On every screen and in every dialog, nothing scrolls sideways, and no words, buttons or marks are cut
 off, leave their box or overlap.
 """
+from support.misfits import find_misfits
 from support.page import BOOKMARK_KEY, CLOSE, GO_ON, open_page
 from support.sight import is_in_sight, scrolls_sideways
 from support.story import ENDINGS, FULL_OF_DOUBTS, MOST_WORDS, every_passage, every_screen
@@ -13,48 +14,6 @@ SETTINGS = [(percent, 375, 667) for percent in [100, 125, 150, 175, 200]]
 SETTINGS += [(200, 480, 800), (200, 667, 375), (200, 768, 1024), (200, 1920, 1080)]
 SETTINGS += [(100, 576, 400), (150, 864, 500), (200, 1152, 700)]
 TOUCH_SETTINGS = [(150, 375, 667), (200, 375, 667), (200, 568, 320)]
-
-# This looks at the open dialog or notice if there is one, and otherwise at the whole page.
-FIND_FAULTS = """() => {
-  const root = document.querySelector("dialog, :popover-open:has(*)") ?? document.body, faults = [], slack = 1
-  const name = node => `"${node.textContent.trim().slice(0, 30) || node.ariaLabel || node.getAttribute("class") || node.tagName}"`
-  for (const element of [document.documentElement, root, ...root.querySelectorAll(":not(svg, svg *)")]) {
-    const clips = element == document.documentElement || getComputedStyle(element).overflowX != "visible"
-    if (clips && element.scrollWidth > element.clientWidth) faults.push(`${element.tagName} is too wide`)
-  }
-
-  // A piece is a control, a drawing or one line of a text. A line's box is taller than its letters.
-  const pieces = [...root.querySelectorAll("button, .button, .glyph, .progress span, .suggestion .outline, .doubt-mark")]
-    .map(node => ({ node, box: node.getBoundingClientRect() }))
-  for (const texts = document.createTreeWalker(root, NodeFilter.SHOW_TEXT); texts.nextNode(); ) {
-    const node = texts.currentNode, range = new Range()
-    if (!node.data.trim() || node.parentElement.closest(".stage")) continue
-    range.selectNodeContents(node)
-    for (const { x, y, width, height } of range.getClientRects())
-      pieces.push({ node, box: new DOMRect(x, y + height * 0.15, width, height * 0.7) })
-  }
-
-  const shown = pieces.filter(({ box }) => box.width > 0)
-  for (const [index, { node, box }] of shown.entries()) {
-    if (box.left < 0 || box.right > document.documentElement.clientWidth) faults.push(`${name(node)} is off the screen`)
-    for (let holder = node.parentElement; root.contains(holder); holder = holder.parentElement) {
-      if (!holder.matches("button, .button, .slip, .tinted, .answer, .seal, li, .tally div, .passage, dialog")) continue
-      const edge = holder.getBoundingClientRect(), scrolls = holder.tagName == "DIALOG"
-      const excess = Math.max(edge.left - box.left, box.right - edge.right, scrolls ? 0 : edge.top - box.top, scrolls ? 0 : box.bottom - edge.bottom)
-      if (excess > slack) faults.push(`${name(node)} leaves its box`)
-    }
-    for (const { node: other, box: its } of shown.slice(index + 1)) {
-      const across = Math.min(box.right, its.right) - Math.max(box.left, its.left)
-      const down = Math.min(box.bottom, its.bottom) - Math.max(box.top, its.top)
-
-      // In the chart, a doubt's mark is pinned to its egg.
-      const isPinned = node.closest?.(".clutch a")?.contains(other) && other.closest?.(".doubt-mark")
-      if (across > slack && down > slack && !node.contains(other) && !other.contains(node) && !isPinned)
-        faults.push(`${name(node)} overlaps ${name(other)}`)
-    }
-  }
-  return faults
-}"""
 
 SCROLL_ALL = "y => document.querySelectorAll('html, dialog').forEach(it => it.scrollTo(0, y))"
 
@@ -84,7 +43,7 @@ def check_day_29(page, percent):
 
 def misfits(page):
     page.run(SCROLL_ALL, 0)
-    yield from page.run(FIND_FAULTS)
+    yield from find_misfits(page)
 
 
 def close_out_of_reach(page):
