@@ -1,6 +1,6 @@
 // How a voice answers a doubt. The lines themselves are in ../story/answers.stet.
 import ../story/answers
-import ./doubt { Finding, doubts_in }
+import ./doubt { Finding, doubts_in, finding_for }
 import ./life { Life }
 import ./scene { Stance }
 import ./voices { Voice }
@@ -28,7 +28,7 @@ pub fn answer_on(life: Life, day: Int) -> Answer? {
 
   stance = try life.doubt_on(day)
   doubted = life.said_on(day, stance)
-  finding = if doubted.is_disguised() { Finding.caught } else { :wronged }
+  finding = finding_for(doubted)
   line = answers.line(doubted.author, finding, doubts_in(life.turns[..day]))
   Answer { stance, voice: doubted.author, finding, line }
 }

@@ -1,7 +1,7 @@
 // Calling a voice out, and the phrases that it loses when it's caught.
 import json { Json }
 import ./scene { Stance }
-import ./suggestion { Turn }
+import ./suggestion { Suggestion, Turn }
 import ./voices { Phrase }
 
 pub const doubts_per_life = 3
@@ -13,6 +13,12 @@ pub data Doubt is Json { day: Int, stance: Stance }
 pub table Finding | title: Str {
   caught          | "Caught"
   wronged         | "Wronged"
+}
+
+pub fn finding_for(doubted: Suggestion) -> Finding {
+  claim (result == :caught) == any phrase in doubted.phrases() { phrase.owner != doubted.author }
+
+  if doubted.is_disguised() { :caught } else { :wronged }
 }
 
 pub fn doubts_in(turns: [Turn]) -> Int { turns.count(turn => turn.doubt is not none) }

@@ -3,7 +3,7 @@
 import random
 import ../story/story { scenes }
 import ./disguise { borrows_fairly, borrows_on_time, disguise, loser }
-import ./doubt { Doubt, doubts_in, doubts_per_life }
+import ./doubt { Doubt, doubts_in, doubts_per_life, finding_for }
 import ./scene { Episode, Plea, Quarrel, Scene, Stance }
 import ./suggestion { Offer, Suggestion, Turn, speak_plainly, times_followed }
 import ./voices { Phrase, Voice }
@@ -136,7 +136,7 @@ pub fn Life.call_out(edit self, stance: Stance) {
 
 // A voice that's doubted when it has borrowed nothing takes its suggestion back.
 pub fn Life.is_withdrawn(self, stance: Stance) -> Bool {
-  @doubt == stance and @offer() is some(offer) and not offer.suggestion(stance).is_disguised()
+  @doubt == stance and @offer() is some(offer) and finding_for(offer.suggestion(stance)) == :wronged
 }
 
 // Records the very offer that was shown, and leaves the past as it was.

@@ -41,7 +41,7 @@ pub fn loans(life: Life, day: Int, stance: Stance) -> List<Loan> {
 
   said = life.said_on(day, stance)
   past = life.turns[..day]
-  borrowed = said.phrases().filter(phrase => phrase.owner != said.author)
+  borrowed = said.phrases().filter(phrase => said.borrows(phrase))
   borrowed.map(phrase => Loan {
     phrase,
     day: lent_on(phrase, past) else panic("a life borrows only what was accepted"),

@@ -1,5 +1,5 @@
 // The figures that the ending gives.
-import ./doubt { doubts_in }
+import ./doubt { doubts_in, finding_for }
 import ./suggestion { Turn, times_followed }
 
 pub data Tally {
@@ -40,7 +40,7 @@ pub fn tally(turns: [Turn]) -> Tally {
     fooled: turns.count(turn => turn.accepted().is_disguised() and turn.doubt != turn.pick),
     doubts: doubts_in(turns),
     catches: turns.count(
-      turn => turn.doubt is some(stance) and turn.offer.suggestion(stance).is_disguised()
+      turn => turn.doubt is some(stance) and finding_for(turn.offer.suggestion(stance)) == :caught
     ),
   }
 }

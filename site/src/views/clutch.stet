@@ -93,7 +93,7 @@ view Egg(day: Int, said: Suggestion, was_followed: Bool) {
       for i, phrase in said.phrases() key i {
         <g class="band voice-{phrase.owner.name}" transform="translate(0 {(i - 1) * band_height})">
           <rect x="-22" y={band_height / -2} width="44" height={band_height}/>
-          if phrase.owner != said.author {
+          if said.borrows(phrase) {
             <path class="specks" d="M-14 2h0M-7-3h0M0 3h0M7-3h0M14 2h0"/>
           }
         </g>

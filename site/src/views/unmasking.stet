@@ -4,29 +4,29 @@ import ../rules/doubt { Finding }
 import ../rules/answer { Answer }
 import ../rules/loan { Loan }
 import ../rules/suggestion { Suggestion }
-import ../rules/voices { Phrase, Voice }
+import ../rules/voices { Phrase }
 import ../story/story { scenes }
 
 // The suggestion, with whatever it borrowed underlined.
 pub view MarkedWords(said: Suggestion) {
   <span class="urging">
-    <Words phrase={said.pet_name} author={said.author}/>
+    <Words phrase={said.pet_name} said={said}/>
     ", "
     <strong>{said.deed.action}</strong>
     ". "
   </span>
   <span class="reasons">
-    <Words phrase={said.reason} author={said.author}/>
+    <Words phrase={said.reason} said={said}/>
     " "
-    <Words phrase={said.refrain} author={said.author}/>
+    <Words phrase={said.refrain} said={said}/>
   </span>
 }
 
-view Words(phrase: Phrase, author: Voice) {
-  if phrase.owner == author {
-    {phrase.text}
-  } else {
+view Words(phrase: Phrase, said: Suggestion) {
+  if said.borrows(phrase) {
     <mark class="voice-{phrase.owner.name}">{phrase.text}</mark>
+  } else {
+    {phrase.text}
   }
 }
 
