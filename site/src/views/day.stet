@@ -10,7 +10,8 @@ import ../rules/scene { Scene, Stance }
 import ../rules/suggestion { Offer, Suggestion, Turn }
 import ../story/story { scenes }
 import ./name { Name }
-import ./unmasking { MarkedWords, Notes, Reply }
+import ./sentence { Sentence }
+import ./unmasking { Notes, Reply }
 
 pub view Choosing(life: Life, day: Int, offer: Offer) {
   <article class="passage">
@@ -126,12 +127,7 @@ view Slip(said: Suggestion, is_signed: Bool) {
     class.voice-blood={is_signed and said.author == :blood}
     class.voice-reed={is_signed and said.author == :reed}
   >
-    if is_signed {
-      <Name voice={said.author}/>
-      <MarkedWords said={said}/>
-    } else {
-      <span class="urging">"{said.pet_name.text}, " <strong>{said.deed.action}</strong> ". "</span>
-      <span class="reasons">"{said.reason.text} {said.refrain.text}"</span>
-    }
+    if is_signed { <Name voice={said.author}/> }
+    <Sentence said={said} is_signed={is_signed}/>
   </span>
 }

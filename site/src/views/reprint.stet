@@ -9,7 +9,8 @@ import ../rules/suggestion { Suggestion, Turn }
 import ../story/story { scenes }
 import ./clutch { Clutch }
 import ./name { Name }
-import ./unmasking { MarkedWords, Notes, Reply }
+import ./sentence { Sentence }
+import ./unmasking { Notes, Reply }
 
 pub view Reprint(life: Life) {
   <section class="reprint" id="reprint" aria-labelledby="reprint-title">
@@ -66,7 +67,7 @@ view Unmasked(said: Suggestion, loans: List<Loan>, was_followed: Bool, answer: A
         <span class="seal"><Icon name={icons.check}/>"You followed this"</span>
       }
     </div>
-    <p class="words"><MarkedWords said={said}/></p>
+    <p class="words"><Sentence said={said} is_signed={true}/></p>
     if answer is some(given) { <Reply answer={given}/> }
     <Notes said={said} loans={loans} has_links={true}/>
   </div>

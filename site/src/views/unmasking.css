@@ -1,13 +1,3 @@
-mark {
-  padding: 0 0.12em;
-  border-radius: 0.2em;
-  background: color-mix(in oklab, var(--voice) 12%, var(--slip));
-  color: var(--voice);
-  text-decoration: underline wavy 1px;
-  text-underline-offset: 0.22em;
-  box-decoration-break: clone;
-}
-
 .note { margin: 0; font: 0.82rem/1.45 var(--font-labels) }
 .motive { padding-top: 0.5rem; border-top: 1px solid color-mix(in oklab, var(--voice) 25%, transparent) }
 .sources { color: var(--faint-ink) }

@@ -1,34 +1,10 @@
-// The parts of a suggestion whose author is known, whether from a doubt or in the reprint.
+// What's told of a suggestion once its author is known, whether from a doubt or in the reprint.
 import icons { Drawing, Icon }
 import ../rules/doubt { Finding }
 import ../rules/answer { Answer }
 import ../rules/loan { Loan }
 import ../rules/suggestion { Suggestion }
-import ../rules/voices { Phrase }
 import ../story/story { scenes }
-
-// The suggestion, with whatever it borrowed underlined.
-pub view MarkedWords(said: Suggestion) {
-  <span class="urging">
-    <Words phrase={said.pet_name} said={said}/>
-    ", "
-    <strong>{said.deed.action}</strong>
-    ". "
-  </span>
-  <span class="reasons">
-    <Words phrase={said.reason} said={said}/>
-    " "
-    <Words phrase={said.refrain} said={said}/>
-  </span>
-}
-
-view Words(phrase: Phrase, said: Suggestion) {
-  if said.borrows(phrase) {
-    <mark class="voice-{phrase.owner.name}">{phrase.text}</mark>
-  } else {
-    {phrase.text}
-  }
-}
 
 // What its author was after, and where it got its words. Only the reprint has days to link to.
 pub view Notes(said: Suggestion, loans: List<Loan>, has_links: Bool) {
