@@ -65,7 +65,8 @@ spec fn can_borrow(voice: Voice, kind: Kind, past: [Turn]) -> Bool {
 }
 
 // Only the loser borrows: a pet name once it has been turned down three times, a reason at four and
-// a refrain at five. From then on it always does, if there's one to be had.
+// a refrain at five. From then on it always does, if there's one to be had. The numbers are
+// written out, and not counted from `patience`, so that a slip there fails a proof.
 pub spec fn borrows_on_time(said: Suggestion, past: [Turn]) -> Bool {
   voice = said.author
   snubs = if loser(past) == voice { times_followed(past, voice.rival()) } else { 0 }

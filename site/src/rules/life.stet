@@ -11,6 +11,11 @@ import ./voices { Phrase, Voice }
 // The voices sign their suggestions for this many days.
 pub const signed_days = 3
 
+// The claims go by these, and the code by signed_days and doubts_per_life. They're kept apart so
+// that a slip in one of the code's numbers fails a proof, and doesn't change the promise with it.
+pub const promised_signed_days = 3
+const promised_doubts = 3
+
 pub type Life {
   pub readonly seed: u32,
   pub readonly turns: List<Turn>,
@@ -21,9 +26,10 @@ pub type Life {
   claim @turns.size <= scenes.size
   claim every day, turn in @turns { is_honest(turn.offer, @seed, @turns[..day]) }
   // No life has more than three doubts, or one before the fourth choice.
-  claim @turns.count(turn => turn.doubt is not none) + (if @doubt is none { 0 } else { 1 }) <= 3
-  claim every day, turn in @turns { turn.doubt is none or day >= 3 }
-  claim @doubt is none or 3 <= @turns.size < scenes.size
+  claim @turns.count(turn => turn.doubt is not none) + (if @doubt is none { 0 } else { 1 })
+    <= promised_doubts
+  claim every day, turn in @turns { turn.doubt is none or day >= promised_signed_days }
+  claim @doubt is none or promised_signed_days <= @turns.size < scenes.size
   // No life follows a withdrawn suggestion.
   claim every turn in @turns { turn.doubt != turn.pick or turn.accepted().is_disguised() }
 
@@ -93,7 +99,7 @@ pub fn Life.offer(self) -> Offer? {
   claim if result is some(offer) {
     every said in [offer.dare, offer.wait] {
       is_ahead = times_followed(@turns, said.author) > times_followed(@turns, said.author.rival())
-      if @turns.size < signed_days or is_ahead { not said.is_disguised() }
+      if @turns.size < promised_signed_days or is_ahead { not said.is_disguised() }
     }
   }
 
@@ -115,13 +121,14 @@ pub fn Life.offer(self) -> Offer? {
 
 pub fn Life.doubts_left(self) -> Int {
   spec spent = @turns.count(turn => turn.doubt is not none) + (if @doubt is none { 0 } else { 1 })
-  claim result == 3 - spent and result >= 0
+  claim result == promised_doubts - spent and result >= 0
 
   doubts_per_life - doubts_in(@turns) - (if @doubt is none { 0 } else { 1 })
 }
 
 pub fn Life.can_doubt(self) -> Bool {
-  claim result == (3 <= @turns.size < scenes.size and @doubt is none and @doubts_left() > 0)
+  claim result
+    == (promised_signed_days <= @turns.size < scenes.size and @doubt is none and @doubts_left() > 0)
 
   @turns.size >= signed_days and not @is_over() and @doubt is none and @doubts_left() > 0
 }

@@ -1,7 +1,7 @@
 // What "Words you took" lists: each phrase, when it was first taken, and whether it's struck off.
 import ./disguise { accepted_phrases, was_accepted }
 import ./doubt { is_struck, past_strike_day }
-import ./life { Life }
+import ./life { Life, promised_signed_days }
 import ./scene { Stance }
 import ./suggestion { Turn }
 import ./voices { Phrase, Voice }
@@ -141,7 +141,8 @@ pub fn first_taking(phrase: Phrase, life: Life, is_ending: Bool) -> FirstTaking?
   // This doesn't go by is_signed, so it would catch a slip there.
   claim if result is some(taking) {
     then = life.turns[taking.day]
-    (taking.voice is not none) == (is_ending or taking.day < 3 or then.doubt == then.pick)
+    (taking.voice is not none)
+      == (is_ending or taking.day < promised_signed_days or then.doubt == then.pick)
   }
 
   day = try life.turns.find_where(turn => turn.accepted().says(phrase))
