@@ -1,5 +1,6 @@
 @import "stet/look";
 @import "./art.css";
+@import "./large_text.css";
 
 @palette { color: #8a6420; gray: warm; buttons: ink }
 
@@ -16,13 +17,12 @@
   --blood: light-dark(#ab3420, #ff9a80);
   --reed: light-dark(#11686c, #6fd0c8);
 
-  /* Margins are counted in this. It's 1rem, except where large text needs the room. */
-  --margin: min(1rem, 5vmin);
+  /* --margin is 1rem, except where large text needs the room, as large_text.css explains. */
+  --page-margin: calc(1.1 * var(--margin));
+  --round-button-padding: 0.65rem calc(1.5 * var(--margin));
 }
 
 body, dialog { background: var(--paper); color: var(--ink) }
-dialog { max-width: calc(100% - 2.125 * var(--margin)); padding: calc(1.5 * var(--margin)) }
-dialog.confirm { max-height: calc(100% - var(--margin)) }
 [tabindex="-1"]:focus { outline: none }
 
 /* Whatever is inside one of these takes that voice's color from --voice. */
@@ -65,7 +65,7 @@ dialog.confirm { max-height: calc(100% - var(--margin)) }
 /* The page is an open book, with a picture on the left. On a phone the picture goes on top. */
 .spread { display: grid; min-height: 100dvh; grid-template: auto 1fr / minmax(0, 1fr) }
 .plate { container-type: size; display: grid; place-content: center; height: var(--plate-height); background: var(--paper) }
-.leaf { container-type: inline-size; display: flex; flex-direction: column; gap: 0.6rem; padding: 0.9rem clamp(1.1 * var(--margin), 4vw, 4rem) 2rem }
+.leaf { container-type: inline-size; display: flex; flex-direction: column; gap: 0.6rem; padding: 0.9rem clamp(var(--page-margin), 4vw, 4rem) 2rem }
 
 /* The 300px lets a short phone's picture fill its width, so long as that leaves room for the text. */
 .spread { --plate-height: min(68vw, clamp(38dvh, 300px, 55dvh)) }
@@ -108,16 +108,10 @@ dialog.confirm { max-height: calc(100% - var(--margin)) }
 
 .passage .onward {
   justify-self: start;
-  padding: 0.65rem calc(1.5 * var(--margin));
+  padding: var(--round-button-padding);
   border-radius: 2rem;
   font-size: 1.1rem;
   white-space: normal;
-}
-
-/* With large text, the notice that it couldn't save would be too tall to scroll clear of. */
-@media (max-width: 20rem) {
-  #notices { inset: auto var(--margin) var(--margin); max-width: none; padding-inline: calc(0.75 * var(--margin)) }
-  #notices p { gap: calc(0.5 * var(--margin)); margin-block: calc(0.5 * var(--margin)) }
 }
 
 @media print {

@@ -27,8 +27,3 @@ h1 em { color: var(--voice) }
 .tally dd { margin: 0; color: var(--voice); font-size: min(1.9em, 9vw); line-height: 1.2; white-space: nowrap }
 .tally div:nth-child(n + 3) dd { color: var(--ink) }
 .judgment { font-style: italic }
-
-/* Large text leaves no room for two abreast. */
-@container (width < 16.5rem) {
-  .guesses, .tally { grid-template-columns: 1fr }
-}

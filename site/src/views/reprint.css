@@ -1,7 +1,7 @@
 .reprint {
   max-width: 60rem;
   margin-inline: auto;
-  padding: 4rem calc(1.1 * var(--margin)) 2rem;
+  padding: 4rem var(--page-margin) 2rem;
   font-size: 1.1rem;
   line-height: 1.5;
 }
@@ -37,7 +37,7 @@ h4 small { margin-left: 0.4em; color: var(--faint-ink); font: 0.85rem var(--font
 }
 
 footer { display: flex; flex-wrap: wrap; justify-content: center; gap: 0.75rem; margin-top: 3.5rem; padding-block: 2.5rem; border-top: 1px solid var(--rule) }
-footer button { padding: 0.65rem calc(1.5 * var(--margin)); border-radius: 2rem; font-size: 1.1rem }
+footer button { padding: var(--round-button-padding); border-radius: 2rem; font-size: 1.1rem }
 
 @media print {
   footer { display: none }

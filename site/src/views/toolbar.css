@@ -19,14 +19,6 @@
   .progress .done { background: CanvasText }
 }
 
-/* With large text, the eggs need a row of their own. */
-@container (width < 16.5rem) {
-  .toolbar { flex-wrap: wrap; justify-content: space-between }
-  .toolbar > button { padding-inline: 0.15em }
-  .toolbar > .icon { width: calc(2.75 * var(--margin)); min-width: 0 }
-  .progress { flex-basis: 100% }
-}
-
 @media print {
   .toolbar { display: none }
 }

@@ -1,9 +1,19 @@
 .words-taken { display: grid; gap: 0.75rem; font-size: 1.1rem }
-header { display: flex; align-items: center; justify-content: space-between }
-header button { margin-right: calc(-0.5 * var(--margin)) }
 
 /* "Close" stays in sight as a long list scrolls. The offset undoes the sheet's own padding. */
-header { position: sticky; top: calc(-1.5 * var(--margin)); margin-block: -0.5rem; padding-block: 0.5rem; background: var(--paper) }
+header {
+  position: sticky;
+  top: calc(-1 * var(--dialog-padding));
+  display: flex;
+  align-items: center;
+  justify-content: space-between;
+  margin-block: -0.5rem;
+  padding-block: 0.5rem;
+  background: var(--paper);
+}
+
+/* The button is wider than its cross, which this brings out toward the list's edge. */
+header button { margin-right: calc(-0.5 * var(--margin)) }
 
 h2 { margin: 0; font-size: 1.6rem; font-weight: 400 }
 p { margin: 0; color: var(--faint-ink) }
