@@ -1,6 +1,12 @@
-/* A picture fills its plate, unless that would crop it to less than its middle 68%, which has all
-   that matters. Then it has a margin of paper instead. */
-.stage { width: min(100cqw, 100cqh / 0.68); height: min(100cqh, 100cqw / 0.68) }
+/* This much of a picture's middle, across and down, has all that matters. The plate's height in
+   style.css goes by it, and src/art/stage.stet gives it in the drawing's own units. */
+:root { --never-cropped: 0.68 }
+
+/* A picture fills its plate, unless that would crop its middle. Then it has a margin of paper. */
+.stage {
+  width: min(100cqw, 100cqh / var(--never-cropped));
+  height: min(100cqh, 100cqw / var(--never-cropped));
+}
 
 /* The pictures keep their own colors in dark mode, as the plates in a book would. */
 .stage { --blood: #9c2a18; --reed: #0c585c }

@@ -63,12 +63,18 @@ body, dialog { background: var(--paper); color: var(--ink) }
 }
 
 /* The page is an open book, with a picture on the left. On a phone the picture goes on top. */
-.spread { display: grid; min-height: 100dvh; grid-template: auto 1fr / minmax(0, 1fr) }
+.spread {
+  /* On top, the picture needs no more height than its middle takes at the window's full width. The
+     300px lets a short phone's picture fill its width, so long as that leaves room for the text. */
+  --plate-height: min(100vw * var(--never-cropped), clamp(38dvh, 300px, 55dvh));
+
+  display: grid;
+  min-height: 100dvh;
+  grid-template: auto 1fr / minmax(0, 1fr);
+}
+
 .plate { container-type: size; display: grid; place-content: center; height: var(--plate-height); background: var(--paper) }
 .leaf { container-type: inline-size; display: flex; flex-direction: column; gap: 0.6rem; padding: 0.9rem clamp(var(--page-margin), 4vw, 4rem) 2rem }
-
-/* The 300px lets a short phone's picture fill its width, so long as that leaves room for the text. */
-.spread { --plate-height: min(68vw, clamp(38dvh, 300px, 55dvh)) }
 
 /* If there's room, the picture stays in sight, since it changes with each choice. */
 @media (min-height: 40rem) {

@@ -1,5 +1,6 @@
 // Every picture is 800 units square, and is cropped to fit. Whatever matters stays between 130 and
-// 670 in both directions, which art.css never crops. test/framing.py checks both.
+// 670 in both directions, which is just inside the middle that art.css keeps by --never-cropped.
+// test/framing.py checks that nothing which matters is cut off.
 
 // The colors of each light are in art.css.
 pub type Light = dawn | morning | noon | storm | evening | dusk | night | autumn
