@@ -94,11 +94,16 @@
 .greenfly { fill: #8fd13c; color: #3f6b1c }
 .moth { fill: currentColor; color: #5f4a35 }
 .limbs { stroke: currentColor; stroke-width: 1.3 }
-.wings { fill: #f6f1e2; stroke: currentColor; stroke-width: 0.8 }
-.moth .wings { fill: #e6d8bb }
+.insect-wings { fill: #f6f1e2; stroke: currentColor; stroke-width: 0.8 }
+.moth .insect-wings { fill: #e6d8bb }
 .snail { fill: #e3d3b0; stroke: #e3d3b0; stroke-width: 2 }
 .snail circle { fill: #c2853f; stroke: none }
 .whorl { stroke: #6d4620; stroke-width: 2 }
+.caterpillar { fill: none; stroke: #221c19 }
+.bristles { stroke-width: 38; stroke-dasharray: 1.2 4 }
+.ginger { stroke: #dd7726; stroke-width: 17; stroke-linecap: round }
+.bands { stroke-width: 17; stroke-dasharray: 7 9 }
+
 .rain { stroke: #e4eef0; stroke-width: 2; stroke-dasharray: 34 86; opacity: 0.5; animation: pour 0.3s linear infinite }
 
 .tits .warbler { --back: #4f7f9c; --wing: #33566e; --breast: #f2d95c }
@@ -111,10 +116,6 @@
 .fronds { fill: none; stroke: color-mix(in oklab, var(--land) 72%, var(--sun)); stroke-width: 9; stroke-linecap: round; stroke-dasharray: 16 11 }
 .ragwort { fill: #d9931f }
 .petals { fill: #f7d23e; stroke: #f7d23e; stroke-width: 14; stroke-dasharray: 4.5 1.8 }
-.caterpillar { fill: none; stroke: #221c19 }
-.bristles { stroke-width: 38; stroke-dasharray: 1.2 4 }
-.ginger { stroke: #dd7726; stroke-width: 17; stroke-linecap: round }
-.bands { stroke-width: 17; stroke-dasharray: 7 9 }
 
 .trail { fill: none; stroke: var(--sun); opacity: 0.2 }
 .wheeling { animation: wheel 400s linear infinite }

@@ -140,7 +140,7 @@ test "told to spread my wings on day 12, I sleep with them over the nest, and ov
 test "my mother brings a moth on day 37, and still a grub on day 52" {
   tab = open_after("wwwwwwww", is_lingering: true)
   expect tab.has_text(css("#outcome"), "puts a moth in your mouth")
-  expect tab.count(css(".mother .moth .wings")) == 1 and tab.count(css(".grub")) == 0
+  expect tab.count(css(".mother .moth .insect-wings")) == 1 and tab.count(css(".grub")) == 0
   tab.click("Go on")
   play(tab, "w")
   expect tab.has_text(css(".telling"), "one green grub")

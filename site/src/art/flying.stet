@@ -1,7 +1,7 @@
 // The second chapter's pictures.
 import ../rules/scene { Stance }
 import ./birds { Cuckoo, Face, FledgedPip, FlyingCuckoo, FlyingWarbler, Tail, Warbler }
-import ./food { Food }
+import ./food { Caterpillar, Food }
 import ./marsh { Bank }
 import ./stage { At }
 import ./trees { BentReed, Bough, DeadAlder, HauledReed, Willow }
@@ -63,14 +63,6 @@ view Ragwort() {
       <circle class="petals" cx={x} cy={y} r="12"/>
       <circle cx={x} cy={y} r="7"/>
     }
-  </g>
-}
-
-view Caterpillar() {
-  <g class="caterpillar">
-    <path class="bristles" d="M-44 0C-24 4-18-22 2-20S26 2 46-4"/>
-    <path class="ginger" d="M-44 0C-24 4-18-22 2-20S26 2 46-4"/>
-    <path class="bands" d="M-44 0C-24 4-18-22 2-20S26 2 46-4"/>
   </g>
 }
 

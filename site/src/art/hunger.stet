@@ -1,7 +1,7 @@
 // The first chapter's pictures. Each shows the question while `pick` is none, and then the outcome.
 import ../rules/scene { Stance }
 import ./birds { Crow, Cuckoo, Face, FlyingWarbler, Nestling, Pip, Tail, Warbler }
-import ./food { Food }
+import ./food { Food, Snail }
 import ./marsh { Reed }
 import ./nest { Egg, Nest }
 import ./stage { At }
@@ -91,14 +91,6 @@ pub view Flood(pick: Stance?, has_pip: Bool, mothers_tail: Tail) {
   if pick == :dare { <At x={594} y={414} tilt={-50}><Snail/></At> }
   <At x={254} y={396} size={1.25}><Warbler who={:mother(mothers_tail)}/></At>
   if pick != :wait { <Rain/> }
-}
-
-view Snail() {
-  <g class="snail">
-    <path d="M-26 0H26C30-8 28-14 22-14L14-6H-16zM24-12l8-12M21-13l1-13"/>
-    <circle cx="-4" cy="-18" r="15"/>
-    <path class="whorl" d="M-4-18a4 4 0 1 1 6 4a9 9 0 1 1 3-13"/>
-  </g>
 }
 
 view Rain() {
