@@ -119,9 +119,9 @@ These rules are **proved**.
 - After the last choice you guess which voice you followed more, and only then comes the ending.
 - Whatever you guess, you fly with the family of the voice that you really followed more. There's never
   a tie.
-- The figures count the days on which you followed Blood, followed Reed, were offered a disguise, were
-  fooled by one, doubted, and doubted rightly. A disguise fooled you if you followed it without having
-  caught it, even when a wrong doubt left you no other choice.
+- The figures count the days on which you followed Blood, followed Reed, were offered a disguise,
+  doubted, and doubted rightly. A disguise counts as offered even if you caught it. It counts as one that
+  worked if you followed it without having caught it, even when a wrong doubt left you no other choice.
 
 ### Keeping your place
 
@@ -188,7 +188,7 @@ These rules are **only tested**.
 - With text at up to 200%, in a window that's 375 or more wide, nothing scrolls sideways, and no words or
   buttons are cut off or overlap. A notice floats over the page until it goes.
 - From 1280 by 800 up, "Words you took" opens over the picture, and neither covers nor dims a suggestion.
-  In any window you can scroll to its end with "Close" in sight.
+  On a laptop or a phone, you can scroll to its end with "Close" in sight.
 - Blood is red and Reed is blue-green in light mode, dark mode and print. Dialogs have the page's colors,
   and the line under a listed phrase has a contrast of 4.5 or more.
 - The row of eggs has one filled in for each choice made, in forced colors too.
@@ -204,7 +204,8 @@ out, and they take the story's text and the table of phrases as given. The one a
 No proof covers what's drawn, what a press does or what the browser stores. So it's **only tested** that
 a button takes the deed written on it, that a tab acts on the life that you were looking at, that the
 dialog asks about forgetting, that "Words you took" holds back its names until you've guessed, and that
-each screen shows what the rules worked out, with the story's own number for a day.
+each screen shows what the rules worked out, with the story's own number for a day. The keys and double
+clicks are only tested too.
 
 Tests try samples. Saved lives are compared word for word in one life, and by fingerprint in 12,288 more.
 Hidden authors are tried in 48 lives, whose markup has to match once the phrases are blanked. Every

@@ -79,13 +79,14 @@ fn commonest_first(words: [TakenWord], heard: [Phrase]) -> List<TakenWord> {
 
   ranked = words.sorted_by(it => -it.times)
 
-  // The sort is stable, which the prover has to be told for each pair.
+  // Of any two words, the earlier is commoner or was heard first.
   prove every later in 0..ranked.size {
     every earlier in 0..later {
       ranked[earlier].times > ranked[later].times
         or is_heard_first(ranked[earlier].phrase, ranked[later].phrase, heard)
     }
   } by {
+    // That holds for a tie because the sort is stable.
     tied_items_kept_order(ranked, words, earlier, later, (a, b) => -a.times < -b.times)
   }
 
